@@ -1,0 +1,117 @@
+import ./menu { Dish }
+import ./point { Point }
+import ./port { Port }
+
+pub const docking_ticks = 12
+
+pub type Ports = Map<Dish, Port>
+pub type Motion = flying | docked(ticks_left: Int)
+
+// Where a ship is, and where it's going. `port` is the one that it's bound for or docked at, which
+// is off its route after a diversion or on a trip to the bank.
+pub type Voyage {
+  pub readonly place: Point,
+  pub readonly port: Dish = :sugar,
+  pub readonly motion: Motion = :docked(0),
+  pub readonly route: List<Dish> = [],
+  pub readonly is_recalled: Bool = false,
+  next: Size = 0,
+}
+
+pub fn Voyage.new(place: Point) -> Voyage { Voyage { place } }
+
+pub spec fn Voyage.keeps_to(self, ports: Ports) -> Bool {
+  ports.has(@port) and every stop in @route { ports.has(stop) }
+}
+
+pub fn Voyage.is_home(self) -> Bool { @port == :sugar and @motion != :flying }
+pub fn Voyage.needs_route(self) -> Bool { @route.size < 2 and not @is_recalled }
+
+pub fn Voyage.head_for(edit self, dish: Dish) {
+  @port = dish
+  @motion = :flying
+}
+
+pub fn Voyage.follow(edit self, route: [Dish]) {
+  require route.size > 0
+
+  @route = route
+  @next = 0
+  @is_recalled = false
+  @head_for(route[0])
+}
+
+// A recalled ship stays at the sugar bowl, but remembers its route.
+pub fn Voyage.recall(edit self) {
+  @is_recalled = true
+  @head_for(:sugar)
+}
+
+pub fn Voyage.resume(edit self) { @is_recalled = false }
+
+// Moves on by one tick, and returns true if the ship has just docked. `harbor` is where its port is
+// now, since a diner may be passing it.
+pub fn Voyage.advance(edit self, harbor: Point, speed: F64) -> Bool {
+  claim @route == old @route and (@port == old @port or @route.has(@port))
+  claim if result {
+    @port == old @port and @place == harbor and @motion != :flying
+  }
+
+  if @motion is :docked(ticks_left) {
+    @place = harbor
+    if ticks_left > 0 { @motion = :docked(ticks_left - 1) } else { @depart() }
+    return false
+  }
+
+  @place = @place.toward(harbor, speed)
+  if @place != harbor { return false }
+  @motion = :docked(docking_ticks)
+  if @route.find(@port) is some(at) { @next = at + 1 }
+  true
+}
+
+fn Voyage.depart(edit self) {
+  if @is_recalled or @route.is_empty() { return }
+  stop = @route[@next % @route.size]
+  if stop != @port { @head_for(stop) }
+}
+
+// Strikes cleared ports off the route. If the ship's own port has gone, it diverts.
+pub fn Voyage.adapt_to(edit self, ports: Ports) {
+  proved require ports.has(:sugar)
+  claim @keeps_to(ports) and @is_adapted_from(old self, ports)
+
+  @next = @route[..min(@next, @route.size)].count(stop => ports.has(stop))
+  @route.retain(stop => ports.has(stop))
+  if not ports.has(@port) { @head_for(nearest_port(ports, @place)) }
+}
+
+// A ship whose port is removed diverts to the nearest remaining one, and any other holds its
+// course. Either way, the rest of its route stays in order.
+pub spec fn Voyage.is_adapted_from(self, before: Voyage, ports: Ports) -> Bool {
+  @route == before.route.filter(stop => ports.has(stop))
+    and if ports.has(before.port) {
+      @port == before.port and @motion == before.motion
+    } else {
+      @motion == :flying and is_nearest(@port, ports, before.place)
+    }
+}
+
+spec fn is_nearest(dish: Dish, ports: Ports, place: Point) -> Bool {
+  chosen = ports.get(dish) else return false
+  every _, other in ports {
+    not (place.distance_to(other.place) < place.distance_to(chosen.place))
+  }
+}
+
+fn nearest_port(ports: Ports, place: Point) -> Dish {
+  proved require ports.has(:sugar)
+  claim is_nearest(result, ports, place)
+
+  var nearest = Dish.sugar
+  for dish, port in ports {
+    if place.distance_to(port.place) < place.distance_to(ports[nearest].place) { nearest = dish }
+  }
+
+  nearest
+}
