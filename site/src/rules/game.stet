@@ -1,0 +1,153 @@
+// The state of one dinner, and what happens in it as time passes.
+import ./captain { Outlook }
+import ./clock { Course }
+import ./evening { Craving, Evening, Pass }
+import ./menu { Dish, Good }
+import ./port { Port }
+import ./ship { Ship }
+import ./voyage { Ports }
+
+pub const starting_sugar = 700
+
+pub const ship_names: List<Text> = [
+  "Peppercorn", "Caraway", "Saffron", "Juniper", "Clove", "Sorrel",
+]
+
+pub type News =
+  | served(Course)
+  | passed(Pass)
+  | craved(Craving)
+  | cleared(Dish)
+  | warehouse_lost(dish: Dish, crumbs: Int)
+  | diverted(ship: Text, to: Dish)
+  | launched(ship: Text)
+
+pub data Entry { tick: Int, news: News }
+
+// `bowl` is the sugar in the sugar bowl, which pays for everything and is the score at coffee.
+pub type Game {
+  pub readonly evening: Evening,
+  pub readonly ports: Ports,
+  pub readonly tick: Int = 0,
+  pub readonly bowl: Size = starting_sugar,
+  pub readonly ships: List<Ship> = [],
+  pub readonly chronicle: List<Entry> = [],
+}
+  // The sugar bowl is never cleared, so there's always somewhere to divert to.
+  claim @ports.has(:sugar)
+  // No ship is ever docked at, bound for or routed through a port that has gone.
+  claim every ship in @ships { ship.voyage.keeps_to(@ports) }
+
+pub fn Game.new(seed: Int) -> Game {
+  evening = Evening(seed)
+  var ports = Map<Dish, Port>()
+  ports[:sugar] = Port(:sugar, evening.place_of(:sugar, 0.0))
+  var game = Game { evening, ports }
+  game.serve(:soup)
+  game.launch_ship()
+  game
+}
+
+pub fn Game.course(self) -> Course { clock.course_at(@tick) }
+pub fn Game.is_over(self) -> Bool { @tick >= clock.coffee_tick }
+pub fn Game.dishes(self) -> List<Dish> { Dish.all.filter(dish => @ports.has(dish)) }
+pub fn Game.sugar_aloft(self) -> Int { @ships.sum(ship => ship.strongbox) }
+
+pub fn Game.craved_at(self, dish: Dish) -> Good? {
+  craving = try @evening.craving_at(@tick)
+  if craving.dish == dish { craving.good } else { none }
+}
+
+pub fn Game.launch_ship(edit self) {
+  name = ship_names[@ships.size]
+  @ships.push(Ship(name, @ports[:sugar].place))
+  @record(:launched(name))
+}
+
+pub fn Game.step(edit self) {
+  // Nothing that arrives after the coffee counts.
+  claim if old @is_over() { identical(self, old self) }
+
+  if @is_over() { return }
+  @tick += 1
+  if @tick == @course().starts_at() { @serve(@course()) }
+  leaving = @dishes().filter(dish => dish.cleared_at() == @tick)
+  if not leaving.is_empty() { @clear_away(leaving) }
+  @heed_diners()
+  if @tick % clock.ticks_per_second == 0 { @recover_prices() }
+  for index in 0..@ships.size { @sail(index) }
+  if @is_over() { @pour_coffee() }
+}
+
+fn Game.record(edit self, take news: News) { @chronicle.push(Entry { tick: @tick, news }) }
+
+fn Game.serve(edit self, course: Course) {
+  @record(:served(course))
+  for dish in menu.dishes_during(course) {
+    if not @ports.has(dish) {
+      @ports[dish] = Port(dish, @evening.place_of(dish, F64(@tick)))
+    }
+  }
+}
+
+fn Game.clear_away(edit self, leaving: [Dish]) {
+  proved require not leaving.has(:sugar)
+
+  for dish in leaving {
+    @record(:cleared(dish))
+    if @ports[dish].warehouse?.stock.total() is some(lost) { @record(:warehouse_lost(dish, lost)) }
+  }
+
+  was_bound_for = @ships.map(ship => ship.voyage.port)
+  @remove_ports(leaving)
+  for i, dish in was_bound_for {
+    if leaving.has(dish) { @record(:diverted(@ships[i].name, @ships[i].voyage.port)) }
+  }
+}
+
+// The ports all go before any ship turns, so that none diverts to a plate that's leaving too.
+fn Game.remove_ports(edit self, leaving: [Dish]) {
+  proved require not leaving.has(:sugar)
+  claim every dish: Dish {
+    @ports.has(dish) == ((old @ports).has(dish) and not leaving.has(dish))
+  }
+
+  claim @ships.size == old @ships.size
+  claim every i, ship in @ships { ship.voyage.is_adapted_from((old @ships)[i].voyage, @ports) }
+
+  @ports.retain((dish, _) => not leaving.has(dish))
+  for edit ship in @ships { ship.voyage.adapt_to(@ports) }
+}
+
+fn Game.heed_diners(edit self) {
+  for dish in @dishes() { @ports[dish].place = @evening.place_of(dish, F64(@tick)) }
+  if @evening.passes.first_where(it => it.tick == @tick) is some(pass) { @record(:passed(pass)) }
+  if @evening.craving_at(@tick) is some(craving) and craving.tick == @tick {
+    @record(:craved(craving))
+  }
+}
+
+fn Game.recover_prices(edit self) {
+  for dish in @dishes() {
+    craved = @craved_at(dish)
+    @ports[dish].recover(craved)
+  }
+}
+
+fn Game.sail(edit self, index: Int) {
+  edit ship = @ships[index]
+  here = ship.voyage.port
+  if not ship.voyage.advance(@ports[here].place, ship.hull.speed) { return }
+  var outlook = Outlook {}
+  for stop in ship.voyage.route {
+    if stop != here { outlook.add(@ports[stop]) }
+  }
+
+  ship.call_at(edit @ports[here], edit @bowl, outlook, @tick)
+}
+
+fn Game.pour_coffee(edit self) {
+  for edit ship in @ships {
+    if ship.voyage.is_home() { ship.sell_up(edit @ports[:sugar], edit @bowl) }
+  }
+}

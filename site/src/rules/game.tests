@@ -1,0 +1,74 @@
+import ./port { Warehouse }
+
+pub fn play_until(edit game: Game, tick: Int) {
+  while game.tick < tick { game.step() }
+}
+
+fn sailing(route: [Dish]) -> Game {
+  var game = Game(1)
+  game.ships[0].voyage.follow(route)
+  game
+}
+
+test "each course has just the ports that the menu promised" (course: Course) {
+  var game = Game(1)
+  play_until(edit game, course.starts_at())
+  expect game.dishes() == menu.dishes_during(course)
+}
+
+test "takings aren't in the bowl until the ship brings them" {
+  var game = sailing([:butter, :bread])
+  while game.ports[:bread].delivered == 0 { game.step() }
+
+  // The butter cost 9 to 16 and fetched 44 to 37, and crumbs for the way back cost 7 to 14.
+  expect game.bowl == 700 - 100 and game.sugar_aloft() == 324 - 84
+  game.ships[0].voyage.recall()
+  play_until(edit game, clock.coffee_tick - 1)
+  expect game.bowl == 840 and game.sugar_aloft() == 0
+
+  // The crumbs reached the bowl too, and fetch 12 down to 5 at coffee.
+  game.step()
+  expect game.bowl == 840 + 68
+}
+
+test "sugar that's still aloft at coffee doesn't count" {
+  var game = sailing([:butter, :bread])
+  play_until(edit game, clock.coffee_tick - 1300)
+  game.tick = clock.coffee_tick - 1
+  game.ships[0].voyage.recall()
+  for _ in 0..300 { game.step() }
+  expect game.bowl == 600 and game.sugar_aloft() > 1000 and game.tick == clock.coffee_tick
+}
+
+test "a warehouse goes with its plate, and one on another plate stays" {
+  var game = Game(1), warehouse = Warehouse {}
+  expect warehouse.stock.load(:salt)
+  game.ports[:soup].warehouse = warehouse
+  game.ports[:bread].warehouse = warehouse
+  play_until(edit game, 1150)
+  expect game.dishes().filter(dish => game.ports[dish].warehouse is not none) == [:bread]
+  expect game.chronicle.last() == Entry { tick: 1150, news: :warehouse_lost(:soup, 1) }
+}
+
+test "a ship that's bound for the soup diverts as it's cleared" (seed: u8, lead: u8) {
+  var game = Game(seed)
+  play_until(edit game, 1149 - Int(lead))
+  game.ships[0].voyage.follow([:soup])
+  play_until(edit game, 1149)
+  place = game.ships[0].voyage.place
+  game.step()
+  nearest = game.dishes().map(dish => place.distance_to(game.evening.place_of(dish, 1150.0))).min()
+  refuge = game.ships[0].voyage.port
+  expect place.distance_to(game.ports[refuge].place) == nearest
+  expect game.chronicle.last()?.news == :diverted("Peppercorn", refuge)
+}
+
+test "a craving doubles a price, which then goes back" {
+  var game = Game(1)
+  craving = game.evening.cravings[0]
+  usual = game.ports[craving.dish].stall(craving.good).bid
+  play_until(edit game, 820)
+  expect game.ports[craving.dish].stall(craving.good).bid == 2 * usual
+  play_until(edit game, 1140)
+  expect game.ports[craving.dish].stall(craving.good).bid == usual
+}

@@ -1,0 +1,63 @@
+import ./captain { Outlook }
+import ./hold { Hold }
+import ./point { Point }
+import ./port { Port }
+import ./voyage { Voyage }
+
+// Speed is the distance flown in a tick, and the price is for a refit from the hull before.
+pub table Hull | title: Str        | capacity: Size | speed: F64 | refit_price: Size {
+  skiff        | "Peapod skiff"    | 8              | 7.5        | 0
+  brig         | "Walnut brig"     | 16             | 7.0        | 1200
+  galleon      | "Thimble galleon" | 30             | 6.2        | 3000
+}
+
+pub fn Hull.larger(self) -> Hull? { Hull.all.get(Int(self) + 1) }
+
+// What came of a ship's latest call. `takings` is negative if it spent more than it earned.
+pub data Receipt { tick: Int, place: Point, takings: Int, banked: Int }
+
+pub type Ship {
+  pub readonly name: Text,
+  pub voyage: Voyage,
+  pub readonly hull: Hull = :skiff,
+  pub readonly hold: Hold = Hold(Hull.skiff.capacity),
+  pub readonly strongbox: Size = 0,
+  pub readonly profit: Int = 0,
+  pub readonly receipt: Receipt? = none,
+}
+  claim @hold.capacity == @hull.capacity
+
+pub fn Ship.new(name: Str, place: Point) -> Ship { Ship { name, voyage: Voyage(place) } }
+
+// Trades at the port where the ship has just docked. Cargo is paid for from the strongbox, and then
+// on the sugar bowl's credit. Takings stay aboard until the ship calls at the bowl itself.
+pub fn Ship.call_at(edit self, edit port: Port, edit bowl: Size, outlook: Outlook, tick: Int) {
+  claim old port.dish == :sugar or bowl <= old bowl
+  claim identical(@voyage, old @voyage)
+
+  is_bank = port.dish == :sugar
+  funds = @strongbox + bowl
+  var cash: Int = funds
+  captain.trade(edit port, edit @hold, edit cash, outlook)
+  in_bowl = if is_bank { cash } else { min(bowl, cash) }
+  @receipt = Receipt {
+    tick,
+    place: port.place,
+    takings: cash - funds,
+    banked: max(0, in_bowl - bowl),
+  }
+
+  @profit += cash - funds
+  @strongbox = cash - in_bowl
+  bowl = in_bowl
+}
+
+// At coffee, a ship that's at the sugar bowl sells it whatever is still aboard.
+pub fn Ship.sell_up(edit self, edit port: Port, edit bowl: Size) {
+  claim identical(@voyage, old @voyage)
+
+  var cash = 0
+  captain.trade(edit port, edit @hold, edit cash, Outlook { has_other_stops: true })
+  @profit += cash
+  bowl += cash
+}
