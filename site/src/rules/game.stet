@@ -3,7 +3,8 @@ import ./captain { Outlook }
 import ./clock { Course }
 import ./evening { Craving, Evening, Pass }
 import ./menu { Dish, Good }
-import ./port { Port }
+import ./orders { Order }
+import ./port { Port, Warehouse }
 import ./ship { Ship }
 import ./voyage { Ports }
 
@@ -58,7 +59,34 @@ pub fn Game.craved_at(self, dish: Dish) -> Good? {
   if craving.dish == dish { craving.good } else { none }
 }
 
-pub fn Game.launch_ship(edit self) {
+// Returns false if the order is refused.
+pub fn Game.obey(edit self, order: Order) -> Bool {
+  claim result == order.is_allowed_in(old self)
+  claim if result {
+    order.price_in(old self) == old @bowl - @bowl
+  } else {
+    identical(self, old self)
+  }
+
+  price = order.price_in(self) else return false
+  if price > @bowl { return false }
+  @bowl -= price
+  match order {
+    :buy_ship => @launch_ship()
+    :refit(index) => @ships[index].refit()
+    :set_route(index, stops) => @ships[index].voyage.follow(stops)
+    :bank(index) => @ships[index].voyage.head_for(:sugar)
+    :recall => for edit ship in @ships { ship.voyage.recall() }
+    :resume => for edit ship in @ships { ship.voyage.resume() }
+    :build_warehouse(dish) => @ports[dish].warehouse = Warehouse {}
+    :stockpile(dish, good) => @ports[dish].set_stockpiling(good)
+    :open_warehouse(dish) => @ports[dish].set_stockpiling(none)
+  }
+
+  true
+}
+
+fn Game.launch_ship(edit self) {
   name = ship_names[@ships.size]
   @ships.push(Ship(name, @ports[:sugar].place))
   @record(:launched(name))

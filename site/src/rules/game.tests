@@ -1,6 +1,4 @@
-import ./port { Warehouse }
-
-pub fn play_until(edit game: Game, tick: Int) {
+fn play_until(edit game: Game, tick: Int) {
   while game.tick < tick { game.step() }
 }
 

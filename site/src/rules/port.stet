@@ -35,3 +35,7 @@ pub fn Port.recover(edit self, craved: Good?) {
     stall.recover(usual_price(@dish, stall.good) * (if craved == stall.good { 2 } else { 1 }))
   }
 }
+
+pub fn Port.set_stockpiling(edit self, good: Good?) {
+  if edit @warehouse is some(warehouse) { warehouse.stockpiling = good }
+}

@@ -7,8 +7,8 @@ import ./voyage { Voyage }
 // Speed is the distance flown in a tick, and the price is for a refit from the hull before.
 pub table Hull | title: Str        | capacity: Size | speed: F64 | refit_price: Size {
   skiff        | "Peapod skiff"    | 8              | 7.5        | 0
-  brig         | "Walnut brig"     | 16             | 7.0        | 1200
-  galleon      | "Thimble galleon" | 30             | 6.2        | 3000
+  brig         | "Walnut brig"     | 16             | 7.0        | 800
+  galleon      | "Thimble galleon" | 30             | 6.2        | 2000
 }
 
 pub fn Hull.larger(self) -> Hull? { Hull.all.get(Int(self) + 1) }
@@ -28,6 +28,12 @@ pub type Ship {
   claim @hold.capacity == @hull.capacity
 
 pub fn Ship.new(name: Str, place: Point) -> Ship { Ship { name, voyage: Voyage(place) } }
+
+pub fn Ship.refit(edit self) {
+  larger = @hull.larger() else return
+  @hull = larger
+  @hold.enlarge(larger.capacity)
+}
 
 // Trades at the port where the ship has just docked. Cargo is paid for from the strongbox, and then
 // on the sugar bowl's credit. Takings stay aboard until the ship calls at the bowl itself.

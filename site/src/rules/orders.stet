@@ -1,0 +1,55 @@
+// Everything that the player can do, what it costs, and when it's allowed.
+import ./game { Game, ship_names }
+import ./menu { Dish, Good }
+
+pub const warehouse_price = 400
+
+// Each ship costs this much more than the one before.
+const ship_price_step = 500
+
+// A ship is known by its position in the fleet, which never changes.
+pub type Order =
+  | buy_ship
+  | refit(ship: Int)
+  | set_route(ship: Int, stops: List<Dish>)
+  | bank(ship: Int)
+  | recall
+  | resume
+  | build_warehouse(Dish)
+  | stockpile(dish: Dish, good: Good)
+  | open_warehouse(Dish)
+
+// This is none for an order that makes no sense now, whatever is in the bowl.
+pub fn Order.price_in(self, game: Game) -> Int? {
+  claim if result is some(price) { price >= 0 }
+
+  if game.is_over() or not @makes_sense_in(game) { return none }
+  match self {
+    :buy_ship => ship_price_step * game.ships.size
+    :refit(ship) => game.ships[ship].hull.larger().map(hull => Int(hull.refit_price))
+    :build_warehouse(_) => warehouse_price
+    else => 0
+  }
+}
+
+pub fn Order.is_allowed_in(self, game: Game) -> Bool {
+  @price_in(game) is some(price) and price <= game.bowl
+}
+
+fn Order.makes_sense_in(self, game: Game) -> Bool {
+  match self {
+    :buy_ship => game.ships.size < ship_names.size
+    :refit(ship) | :bank(ship) => 0 <= ship < game.ships.size
+    :set_route(ship, stops) => 0 <= ship < game.ships.size and is_route(stops, game)
+    :recall | :resume => true
+    :build_warehouse(dish) =>
+      dish != :sugar and game.ports.has(dish) and not has_warehouse(dish, game)
+    :stockpile(dish, _) | :open_warehouse(dish) => has_warehouse(dish, game)
+  }
+}
+
+fn is_route(stops: [Dish], game: Game) -> Bool {
+  stops.size >= 2 and Set.of(stops).size == stops.size and stops.all(stop => game.ports.has(stop))
+}
+
+fn has_warehouse(dish: Dish, game: Game) -> Bool { game.ports.get(dish)?.warehouse is not none }

@@ -1,0 +1,29 @@
+test "the soup course opens with seven trades" {
+  game = Game(1)
+  found = among(game.dishes(), game).map(it => "{it.good.name} to {it.to.name} {it.margin()}")
+  expect found == [
+    "crumbs to butter 21", "crumbs to soup 33", "butter to bread 35", "salt to butter 28",
+    "salt to soup 40", "soup to bread 28", "soup to salt 24",
+  ]
+}
+
+fn ticks_to_next_call(edit game: Game, dish: Dish) -> Int {
+  start = game.tick
+  loop {
+    game.step()
+    ship = game.ships[0]
+    if ship.voyage.port == dish and ship.receipt?.tick == game.tick { return game.tick - start }
+  }
+}
+
+test "the times that are quoted are the times that a ship takes" {
+  var game = Game(1)
+  expect game.obey(:set_route(0, [:sugar, :bread]))
+  _ = ticks_to_next_call(edit game, :sugar)
+  quoted_lap = lap_seconds([:sugar, :bread], :skiff, game)
+  expect quoted_lap == clock.seconds_in(ticks_to_next_call(edit game, :sugar))
+  _ = ticks_to_next_call(edit game, :bread)
+  quoted_flight = seconds_from_home(game)
+  expect game.obey(:recall)
+  expect quoted_flight == clock.seconds_in(ticks_to_next_call(edit game, :sugar))
+}
