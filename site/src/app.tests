@@ -11,3 +11,19 @@ test "the table is laid, and turns to fit a phone" {
   expect tab.color_at(css("#cloth"), box.width / 2.0, box.height * 0.7).r > 220
   expect not tab.overflows_horizontally(css("html"))
 }
+
+test "the clock runs at the chosen pace, and not while it's paused or the tab is hidden" {
+  tab = open_tab("/")
+  tab.set_frame_rate(10)
+  tab.click("4×")
+  wait(2600ms)
+  expect tab.texts(css(".now")) == ["Soup 1:50"]
+  tab.click("Pause")
+  wait(3s)
+  tab.click("1×")
+  tab.hide()
+  wait(1m)
+  tab.show()
+  wait(100ms)
+  expect tab.texts(css(".now")) == ["Soup 1:50"]
+}

@@ -1,0 +1,41 @@
+// The dinner that's being played, and its clock.
+import ./rules/clock
+import ./rules/game { Game }
+
+const tick_ms = 1000.0 / F64(clock.ticks_per_second)
+
+// A hidden tab gets no frames, and the dinner shouldn't go on without the player.
+const longest_frame_ms = 250.0
+
+pub var game = Game(1)
+pub var is_paused = true
+pub var speed = 1
+
+// How much of the next tick has gone by.
+var fraction = 0.0
+
+pub live time = F64(@game.tick) + @fraction
+
+pub fn toggle_pause() { @is_paused = not @is_paused }
+
+pub fn play_at(chosen: Int) {
+  @speed = chosen
+  @is_paused = false
+}
+
+task keep_time {
+  run while not @is_paused and not @game.is_over()
+
+  var last_frame = await Window.next_frame()
+  loop {
+    now = await Window.next_frame()
+    @fraction += min(now - last_frame, longest_frame_ms) * F64(@speed) / tick_ms
+    last_frame = now
+    while @fraction >= 1.0 {
+      @fraction -= 1.0
+      step()
+    }
+  }
+}
+
+fn step() { @game.step() }
