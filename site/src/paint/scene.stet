@@ -2,6 +2,7 @@
 import ./brush { Brush }
 import ./camera { Camera }
 import ./food
+import ./labels
 import ./town
 import ../rules/game { Game }
 import ../rules/menu { Dish }
@@ -17,6 +18,11 @@ pub fn Scene.center_of(self, dish: Dish, game: Game) -> Point {
 pub fn paint(brush: Brush, scene: Scene, game: Game) {
   for dish in game.dishes() {
     brush.at(scene.center_of(dish, game), () => paint_port(brush, dish, game))
+  }
+
+  for dish, port in game.ports {
+    foot = scene.center_of(dish, game) + Point(0.0, food.radius_of(dish) + 2.0)
+    brush.at(foot, () => labels.paint(brush, port), scale: scene.camera.label_scale())
   }
 }
 

@@ -28,6 +28,14 @@ test "butter for the bread costs 9 to 18 a crumb, and sells for 44 down to 35" {
   expect visit.port.stall(:butter).bid == 34 and visit.port.delivered == 10
 }
 
+test "a port is glutted once its price has sunk by more than a quarter" {
+  var visit = Visit { ..visit_to(:bread), hold: filled(12, :butter, 12) }
+  visit.trade_before([])
+  expect visit.port.mood_for(:butter) == :glutted
+  visit.port.recover(:soup)
+  expect visit.port.mood_for(:butter) == :steady and visit.port.mood_for(:soup) == :eager
+}
+
 test "a captain buys nothing that the route doesn't want" {
   var visit = visit_to(:butter)
   visit.trade_before([:salt, :sugar])

@@ -30,6 +30,13 @@ pub fn usual_price(dish: Dish, good: Good) -> Int {
 
 pub fn Port.stall(self, good: Good) -> edit Stall { @stalls[Int(good)] }
 
+pub type Mood = glutted | steady | eager
+
+pub fn Port.mood_for(self, good: Good) -> Mood {
+  (bid, usual) = (@stall(good).bid, usual_price(@dish, good))
+  if bid > usual { :eager } else if 4 * bid < 3 * usual { :glutted } else { :steady }
+}
+
 pub fn Port.recover(edit self, craved: Good?) {
   for edit stall in @stalls {
     stall.recover(usual_price(@dish, stall.good) * (if craved == stall.good { 2 } else { 1 }))

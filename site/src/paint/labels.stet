@@ -1,0 +1,49 @@
+// The card under each dish, with its name and its prices.
+import ./brush { Brush, alarm, ink, paper }
+import ./glyphs
+import ../rules/menu { Good }
+import ../rules/point { Point }
+import ../rules/port { Mood, Port }
+
+const name_size = 17.0
+const price_width = 52.0
+
+table color_of(mood: Mood) -> Str {
+  :glutted => alarm
+  :steady  => ink
+  :eager   => "#17702f"
+}
+
+pub fn paint(brush: Brush, port: Port) {
+  if not port.dish.wanted().is_empty() { paint_wants(brush, port) }
+  paint_name(brush, port)
+}
+
+fn paint_name(brush: Brush, port: Port) {
+  name_width = brush.width_of(port.dish.town, name_size) + 20.0
+  width = name_width + (if port.dish.makes is none { 0.0 } else { price_width })
+  brush.box(-width / 2.0, -13.0, width, 26.0, 13.0, ink)
+  brush.write(port.dish.town, (name_width - width) / 2.0, 1.0, name_size, paper)
+  good = port.dish.makes else return
+  left = width / 2.0 - price_width - 2.0
+  brush.box(left, -11.0, price_width, 22.0, 11.0, "#ecd9ae")
+  paint_price(brush, Point(left + 2.0, 0.0), good, port.stall(good).ask(), ink)
+}
+
+fn paint_wants(brush: Brush, port: Port) {
+  goods = port.dish.wanted()
+  width = 50.0 + price_width * F64(goods.size)
+  left = -width / 2.0
+  brush.box(left + 1.0, 14.0, width, 28.0, 6.0, "#3a1a0830")
+  brush.box(left, 12.0, width, 28.0, 6.0, paper)
+  brush.write("wants", left + 24.0, 27.0, 14.0, "#7a6654")
+  for i, good in goods {
+    place = Point(left + 46.0 + price_width * F64(i), 27.0)
+    paint_price(brush, place, good, port.stall(good).bid, color_of(port.mood_for(good)))
+  }
+}
+
+fn paint_price(brush: Brush, left: Point, good: Good, price: Int, color: Str) {
+  brush.at(left + Point(12.0, 0.0), () => glyphs.paint(brush, good), scale: 0.95)
+  brush.write("{price}", left.x + 36.0, left.y + 1.0, 17.0, color)
+}
