@@ -1,9 +1,11 @@
 // Paints one frame of everything that moves, from the cloth upward.
-import ./brush { Brush }
+import ./brush { Brush, alarm, paper }
 import ./camera { Camera }
 import ./food
+import ./giants
 import ./labels
 import ./town
+import ../rules/clock
 import ../rules/game { Game }
 import ../rules/menu { Dish }
 import ../rules/point { Point }
@@ -16,18 +18,35 @@ pub fn Scene.center_of(self, dish: Dish, game: Game) -> Point {
 }
 
 pub fn paint(brush: Brush, scene: Scene, game: Game) {
-  for dish in game.dishes() {
-    brush.at(scene.center_of(dish, game), () => paint_port(brush, dish, game))
+  giants.paint_destination(brush, scene, game.evening)
+  for dish in Dish.all {
+    place = giants.carried_place(dish, game.evening, scene.time) else continue
+    brush.at(scene.camera.project(place), () => paint_dish(brush, dish, game))
   }
 
-  for dish, port in game.ports {
-    foot = scene.center_of(dish, game) + Point(0.0, food.radius_of(dish) + 2.0)
-    brush.at(foot, () => labels.paint(brush, port), scale: scene.camera.label_scale())
+  giants.paint_arms(brush, scene, game.evening)
+  for dish in game.dishes() {
+    brush.at(scene.center_of(dish, game), () => paint_signs(brush, scene, dish, game))
   }
+
+  giants.paint_remarks(brush, scene, game.evening)
 }
 
-fn paint_port(brush: Brush, dish: Dish, game: Game) {
+fn paint_dish(brush: Brush, dish: Dish, game: Game) {
   food.paint(brush, dish)
   if dish == :sugar { food.paint_sugar(brush, game.bowl) }
-  town.paint(brush, game.ports[dish])
+  town.paint(brush, game.last_seen(dish))
+}
+
+fn paint_signs(brush: Brush, scene: Scene, dish: Dish, game: Game) {
+  (radius, scale) = (food.radius_of(dish), scene.camera.label_scale())
+  if dish.clearing_warning(game.tick) is some(ticks) {
+    brush.ring(radius + 5.0, 4.0, alarm, share: F64(ticks) / F64(clock.warning_ticks))
+    brush.at(Point(0.0, radius - 24.0 * scale), () => {
+      brush.box(-60.0, -10.0, 120.0, 21.0, 10.0, alarm)
+      brush.write("Cleared in {clock.seconds_in(ticks)} s", 0.0, 1.0, 15.0, paper)
+    }, scale: scale)
+  }
+
+  brush.at(Point(0.0, radius + 2.0), () => labels.paint(brush, game.ports[dish]), scale: scale)
 }

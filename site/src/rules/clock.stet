@@ -7,6 +7,9 @@ pub const coffee_tick = 4 * course_ticks
 // A course's plates go a little before the next is served, so the waiter has time for both.
 pub const clearing_ticks = 5 * ticks_per_second
 
+// How long the player is warned for, before a plate is cleared or the coffee comes.
+pub const warning_ticks = 25 * ticks_per_second
+
 // The sailors count eight years to a course, which makes a dinner about a generation.
 pub const year_ticks = course_ticks / 8
 

@@ -18,7 +18,7 @@ pub type News =
   | served(Course)
   | passed(Pass)
   | craved(Craving)
-  | cleared(Dish)
+  | cleared(Port)
   | warehouse_lost(dish: Dish, crumbs: Int)
   | diverted(ship: Text, to: Dish)
   | launched(ship: Text)
@@ -53,6 +53,16 @@ pub fn Game.course(self) -> Course { clock.course_at(@tick) }
 pub fn Game.is_over(self) -> Bool { @tick >= clock.coffee_tick }
 pub fn Game.dishes(self) -> List<Dish> { Dish.all.filter(dish => @ports.has(dish)) }
 pub fn Game.sugar_aloft(self) -> Int { @ships.sum(ship => ship.strongbox) }
+
+// A port as it is now, as it was when it was cleared, or as it will be when it's served.
+pub fn Game.last_seen(self, dish: Dish) -> Port {
+  if @ports.get(dish) is some(port) { return port }
+  for entry in @chronicle {
+    if entry.news is :cleared(port) and port.dish == dish { return port }
+  }
+
+  Port(dish, @evening.place_of(dish, 0.0))
+}
 
 pub fn Game.craved_at(self, dish: Dish) -> Good? {
   craving = try @evening.craving_at(@tick)
@@ -122,7 +132,7 @@ fn Game.clear_away(edit self, leaving: [Dish]) {
   proved require not leaving.has(:sugar)
 
   for dish in leaving {
-    @record(:cleared(dish))
+    @record(:cleared(@ports[dish]))
     if @ports[dish].warehouse?.stock.total() is some(lost) { @record(:warehouse_lost(dish, lost)) }
   }
 

@@ -67,6 +67,12 @@ pub fn Dish.cleared_at(self) -> Int? {
   if @last == :dessert { none } else { @last.ends_at() - clock.clearing_ticks }
 }
 
+// The ticks that a dish has left, once that's few enough to warn of.
+pub fn Dish.clearing_warning(self, tick: Int) -> Int? {
+  left = (try @cleared_at()) - tick
+  if left <= clock.warning_ticks { left } else { none }
+}
+
 pub fn dishes_during(course: Course) -> List<Dish> {
   Dish.all.filter(dish => Int(dish.first) <= Int(course) <= Int(dish.last))
 }

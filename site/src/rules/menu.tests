@@ -1,5 +1,6 @@
 expect dishes_during(:soup) == [:sugar, :bread, :butter, :salt, :soup]
 expect Dish.soup.cleared_at() == 1150 and Dish.sugar.cleared_at() is none
+expect Dish.soup.clearing_warning(899) is none and Dish.soup.clearing_warning(900) == 250
 expect Dish.bread.is_buyer_of(:butter) and Dish.soup.is_buyer_of(:salt)
 expect Good.soup.is_scarce_during(:roast) and not Good.soup.is_scarce_during(:soup)
 

@@ -21,7 +21,11 @@ canvas {
 
 @container (orientation: portrait) {
   .board {
+    --across: 90deg;
     width: min(100cqw, 66.66cqh);
     aspect-ratio: 2 / 3;
   }
 }
+
+/* The giants' arms fade into the dark, where the canvas's edge would otherwise cut them off. */
+#table { mask-image: linear-gradient(var(--across, 0deg), transparent, #000 2.5% 97.5%, transparent) }
