@@ -1,11 +1,13 @@
 import widgets/tooltips
 import ./views/board { Board }
+import ./views/helm_bar { HelmBar }
 import ./views/top_bar { TopBar }
 
 view Page() {
   <main class="game dark">
     <TopBar/>
     <Board/>
+    <HelmBar/>
     <tooltips.Tooltips/>
   </main>
 }

@@ -1,6 +1,8 @@
 // The dinner that's being played, and its clock.
+import ./helm
 import ./rules/clock
 import ./rules/game { Game }
+import ./rules/orders { Order }
 
 const tick_ms = 1000.0 / F64(clock.ticks_per_second)
 
@@ -16,6 +18,9 @@ var fraction = 0.0
 
 pub live time = F64(@game.tick) + @fraction
 
+// Returns false if the order is refused.
+pub fn give(order: Order) -> ignorable Bool { @game.obey(order) }
+
 pub fn toggle_pause() { @is_paused = not @is_paused }
 
 pub fn play_at(chosen: Int) {
@@ -24,7 +29,7 @@ pub fn play_at(chosen: Int) {
 }
 
 task keep_time {
-  run while not @is_paused and not @game.is_over()
+  run while not @is_paused and helm.draft is none and not @game.is_over()
 
   var last_frame = await Window.next_frame()
   loop {

@@ -1,9 +1,11 @@
 // Paints one frame of everything that moves, from the cloth upward.
 import ./brush { Brush, alarm, paper }
 import ./camera { Camera }
+import ./fleet
 import ./food
 import ./giants
 import ./labels
+import ./routes
 import ./town
 import ../rules/clock
 import ../rules/game { Game }
@@ -11,7 +13,17 @@ import ../rules/menu { Dish }
 import ../rules/point { Point }
 
 // What a frame needs besides the game. `time` is in ticks, and runs on smoothly between them.
-pub data Scene { camera: Camera, time: F64 }
+// `seconds` is for idle motion, which goes on while the dinner is paused.
+pub data Scene {
+  camera: Camera,
+  time: F64,
+  seconds: F64,
+  selected: Int,
+  draft: List<Dish>?,
+  pointer: Point?,
+  hovered: Dish?,
+  dragged: Dish?,
+}
 
 pub fn Scene.center_of(self, dish: Dish, game: Game) -> Point {
   @camera.project(game.evening.place_of(dish, @time))
@@ -19,16 +31,21 @@ pub fn Scene.center_of(self, dish: Dish, game: Game) -> Point {
 
 pub fn paint(brush: Brush, scene: Scene, game: Game) {
   giants.paint_destination(brush, scene, game.evening)
+  routes.paint_buyers(brush, scene, game)
+  routes.paint(brush, scene, game)
   for dish in Dish.all {
     place = giants.carried_place(dish, game.evening, scene.time) else continue
     brush.at(scene.camera.project(place), () => paint_dish(brush, dish, game))
   }
 
   giants.paint_arms(brush, scene, game.evening)
+  routes.paint_draft(brush, scene, game)
   for dish in game.dishes() {
     brush.at(scene.center_of(dish, game), () => paint_signs(brush, scene, dish, game))
   }
 
+  fleet.paint(brush, scene, game)
+  fleet.paint_receipts(brush, scene, game)
   giants.paint_remarks(brush, scene, game.evening)
 }
 

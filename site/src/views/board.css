@@ -29,3 +29,25 @@ canvas {
 
 /* The giants' arms fade into the dark, where the canvas's edge would otherwise cut them off. */
 #table { mask-image: linear-gradient(var(--across, 0deg), transparent, #000 2.5% 97.5%, transparent) }
+
+/* Each dish has an unseen button over it, for the keyboard and for screen readers. A finger that
+   starts on one drags a route, and anywhere else it scrolls the page. */
+.dish {
+  position: absolute;
+  left: var(--x);
+  top: var(--y);
+  width: 13%;
+  height: auto;
+  aspect-ratio: 1;
+  translate: -50% -50%;
+  border-radius: 50%;
+  background: none;
+  cursor: pointer;
+  touch-action: none;
+}
+
+.dish:focus-visible { outline: 3px solid #38271c }
+
+@container (orientation: portrait) {
+  .dish { left: var(--y); top: var(--x); width: 21% }
+}

@@ -1,0 +1,34 @@
+// What the player has selected, and the route that's being plotted.
+import ./rules/menu { Dish }
+import ./session
+
+pub var ship = 0
+
+// The dinner waits while there's a draft, so its stops can't be cleared from under it.
+pub var draft: List<Dish>? = none
+
+pub fn select_ship(index: Int) { @ship = index }
+
+pub fn plot(stops: [Dish]) {
+  if not session.game.is_over() { @draft = stops.filter(stop => session.game.ports.has(stop)) }
+}
+
+pub fn add_stops(stops: [Dish]) {
+  so_far = @draft else []
+  plot(so_far + stops.filter(stop => not so_far.has(stop)))
+}
+
+pub fn toggle_stop(dish: Dish) {
+  so_far = @draft else []
+  if so_far.has(dish) { plot(so_far.filter(stop => stop != dish)) } else { add_stops([dish]) }
+}
+
+pub fn cancel() { @draft = none }
+
+// The next idle ship is selected afterward, since that's likely to be the next one plotted for.
+pub fn set_sail() {
+  stops = @draft else return
+  if not session.give(:set_route(@ship, stops)) { return }
+  @draft = none
+  @ship = session.game.ships.find_where(it => it.voyage.needs_route()) else @ship
+}

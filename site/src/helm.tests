@@ -1,0 +1,67 @@
+import test_tabs { css, wait }
+import ./playing { center_of, color_at, dish, sail, sit_down, text_of }
+
+with test_tabs
+
+test "dragging from the butter to the bread plots a route that earns what the prices say" {
+  tab = sit_down()
+  tab.drag(dish("Butterwick"), dish("Breadford"))
+  expect tab.has_text(css("#summary"), "Hauls butter to Breadford and crumbs to Butterwick.")
+  tab.click("Set sail")
+  tab.click("1×")
+  while text_of(tab, "#aloft") == "0" { wait(500ms) }
+
+  // The butter cost 100 and fetched 324, and the crumbs for the way back cost 84.
+  expect text_of(tab, "#bowl") == "600" and text_of(tab, "#aloft") == "240"
+
+  // The red ship is drawn in its berth, up and to the right of the middle of the bread.
+  (x, y) = center_of(tab, "Breadford")
+  color = color_at(tab, (x + 18.0, y - 22.0))
+  expect (color.r, color.g, color.b) == (0xc8, 0x37, 0x2d)
+}
+
+test "picking a stop again takes it off, and one stop isn't a route" {
+  tab = sit_down()
+  tab.drag(dish("Saltcombe"), dish("Sugar Bowl"))
+  expect tab.has_text(css("#summary"), "No stop wants what another sells.")
+  expect tab.has_text(css("#summary"), "banks the takings")
+  tab.press_in(dish("Soupthampton"), "enter")
+  tab.click(dish("Sugar Bowl"))
+  expect text_of(tab, ".stop") == "Saltcombe | Soupthampton"
+  tab.click(dish("Saltcombe"))
+  expect tab.is_disabled("Set sail")
+}
+
+test "the dinner waits while a route is plotted, and a canceled one is never sailed" {
+  tab = sit_down()
+  tab.drag(dish("Butterwick"), dish("Breadford"))
+  tab.click("4×")
+  wait(2s)
+  expect text_of(tab, ".now") == "Soup 2:00"
+  tab.click("Cancel")
+  wait(4s)
+  expect text_of(tab, ".now") == "Soup 1:44" and text_of(tab, "#bowl") == "700"
+}
+
+test "a drag that's interrupted, or that ends on bare cloth, plots nothing" {
+  tab = sit_down()
+  (from, to) = (center_of(tab, "Butterwick"), center_of(tab, "Breadford"))
+  tab.finger_down(css(".board"), from.0, from.1)
+  tab.finger_move(css(".board"), to.0, to.1)
+  tab.cancel_touch()
+  tab.hover(dish("Butterwick"))
+  tab.pointer_down()
+  tab.point_at(css(".board"), 30.0, 280.0)
+  tab.pointer_up()
+  expect not tab.is_visible("Set sail")
+}
+
+test "a finger plots a route on a phone" {
+  tab = sit_down()
+  tab.resize(390, 844)
+  (from, to) = (center_of(tab, "Saltcombe"), center_of(tab, "Soupthampton"))
+  tab.finger_down(css(".board"), from.0, from.1)
+  tab.finger_move(css(".board"), to.0, to.1)
+  tab.finger_up()
+  expect text_of(tab, ".stop") == "Saltcombe | Soupthampton" and tab.is_visible("Set sail")
+}

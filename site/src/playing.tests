@@ -1,0 +1,27 @@
+// Steps that the page tests share.
+import test_tabs { BrowserTab, TestColor, css, open_tab, role, wait }
+
+pub fn sit_down() -> BrowserTab {
+  tab = open_tab("/")
+  tab.set_frame_rate(4)
+  tab
+}
+
+pub fn dish(town: Str) -> Text { css(`.dish[aria-label="` + town + `"]`) }
+
+pub fn text_of(tab: BrowserTab, selector: Str) -> Text { tab.texts(css(selector)).join(" | ") }
+
+pub fn sail(tab: BrowserTab, from: Str, to: Str) {
+  tab.drag(dish(from), dish(to))
+  tab.click("Set sail")
+}
+
+// The middle of a dish, in pixels from the canvas's corner.
+pub fn center_of(tab: BrowserTab, town: Str) -> (F64, F64) {
+  (box, canvas) = (tab.bounding_box(dish(town)), tab.bounding_box(css("#table")))
+  (box.x + box.width / 2.0 - canvas.x, box.y + box.height / 2.0 - canvas.y)
+}
+
+pub fn color_at(tab: BrowserTab, pixel: (F64, F64)) -> TestColor {
+  tab.color_at(css("#table"), pixel.0, pixel.1)
+}

@@ -1,0 +1,28 @@
+// The sentences that the page makes up from the state of the game.
+import ./rules/game { Game }
+import ./rules/menu { Dish }
+import ./rules/ship { Hull }
+import ./rules/trades
+
+pub fn listed(names: [Text]) -> Text {
+  if names.size < 2 { return names.join("") }
+  "{names[..names.size - 1].join(", ")} and {names[names.size - 1]}"
+}
+
+pub fn towns(dishes: [Dish]) -> Text { listed(dishes.map(dish => Text(dish.town))) }
+
+pub fn route_summary(stops: [Dish], hull: Hull, game: Game) -> Text {
+  if stops.size < 2 {
+    return "Pick two or more dishes, in the order that the ship should call."
+  }
+
+  hauls = trades.among(stops, game).map(trade => "{trade.good.name} to {trade.to.town}")
+  cargo = if hauls.is_empty() {
+    "No stop wants what another sells."
+  } else {
+    "Hauls {listed(hauls)}."
+  }
+
+  banking = if stops.has(:sugar) { ", and banks the takings" } else { "" }
+  "{cargo} A lap takes {trades.lap_seconds(stops, hull, game)} s{banking}."
+}

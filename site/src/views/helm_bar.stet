@@ -1,0 +1,41 @@
+import extra/sortable { Sortable }
+import ../helm
+import ../paint/fleet
+import ../prose
+import ../rules/menu { Dish }
+import ../session
+
+pub view HelmBar() {
+  <section class="helm" aria-label="Helm">
+    if helm.draft is some(stops) { <Draft stops={stops}/> }
+  </section>
+}
+
+view Draft(stops: List<Dish>) {
+  live ship = session.game.ships[helm.ship]
+
+  fn reorder(move: sortable.Move<Dish>) {
+    var moved = stops
+    move.apply(edit moved, stop => stop)
+    helm.plot(moved)
+  }
+
+  <div class="words">
+    <div class="stops" style.--ship={fleet.color_of(helm.ship)}>
+      <strong>"Route for {@ship.name}"</strong>
+      <Sortable
+        items={stops}
+        id={stop => stop}
+        name={stop => stop.town}
+        label="Stops"
+        flow={:across}
+        on.move={reorder(value)}
+      >
+        view row(stop) { <span class="stop">{stop.town}</span> }
+      </Sortable>
+    </div>
+    <p id="summary" role="status">{prose.route_summary(stops, @ship.hull, session.game)}</p>
+  </div>
+  <button class="ghost" on.click={helm.cancel()}>"Cancel"</button>
+  <button class="primary" disabled={stops.size < 2} on.click={helm.set_sail()}>"Set sail"</button>
+}
