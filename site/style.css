@@ -29,6 +29,8 @@ body {
   background: none;
 }
 
+.emblem { display: inline-block; width: 1.2em; margin-right: 0.2em; vertical-align: -0.25em }
+
 /* On a narrow screen, the panels go under the table and the page scrolls. */
 @media (max-width: 56rem) {
   .game {

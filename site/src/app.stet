@@ -1,6 +1,7 @@
 import widgets/tooltips
 import ./views/board { Board }
 import ./views/helm_bar { HelmBar }
+import ./views/side_bar { SideBar }
 import ./views/top_bar { TopBar }
 
 view Page() {
@@ -8,6 +9,7 @@ view Page() {
     <TopBar/>
     <Board/>
     <HelmBar/>
+    <SideBar/>
     <tooltips.Tooltips/>
   </main>
 }

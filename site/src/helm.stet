@@ -13,6 +13,13 @@ pub fn plot(stops: [Dish]) {
   if not session.game.is_over() { @draft = stops.filter(stop => session.game.ports.has(stop)) }
 }
 
+pub fn plot_for(index: Int) {
+  @ship = index
+  plot([])
+}
+
+pub fn plot_for_newest() { plot_for(session.game.ships.size - 1) }
+
 pub fn add_stops(stops: [Dish]) {
   so_far = @draft else []
   plot(so_far + stops.filter(stop => not so_far.has(stop)))

@@ -3,6 +3,7 @@ import ./rules/game { Game }
 import ./rules/menu { Dish }
 import ./rules/ship { Hull }
 import ./rules/trades
+import ./rules/voyage { Voyage }
 
 pub fn listed(names: [Text]) -> Text {
   if names.size < 2 { return names.join("") }
@@ -25,4 +26,13 @@ pub fn route_summary(stops: [Dish], hull: Hull, game: Game) -> Text {
 
   banking = if stops.has(:sugar) { ", and banks the takings" } else { "" }
   "{cargo} A lap takes {trades.lap_seconds(stops, hull, game)} s{banking}."
+}
+
+pub fn doing(voyage: Voyage) -> Text {
+  if voyage.is_recalled {
+    return if voyage.is_home() { "Home" } else { "Flying home" }
+  }
+
+  if voyage.needs_route() { return "Needs a route" }
+  if voyage.motion == :flying { "Bound for {voyage.port.town}" } else { "At {voyage.port.town}" }
 }

@@ -53,6 +53,7 @@ pub fn Game.course(self) -> Course { clock.course_at(@tick) }
 pub fn Game.is_over(self) -> Bool { @tick >= clock.coffee_tick }
 pub fn Game.dishes(self) -> List<Dish> { Dish.all.filter(dish => @ports.has(dish)) }
 pub fn Game.sugar_aloft(self) -> Int { @ships.sum(ship => ship.strongbox) }
+pub fn Game.is_fleet_recalled(self) -> Bool { @ships.all(ship => ship.voyage.is_recalled) }
 
 // A port as it is now, as it was when it was cleared, or as it will be when it's served.
 pub fn Game.last_seen(self, dish: Dish) -> Port {

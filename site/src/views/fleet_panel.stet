@@ -1,0 +1,71 @@
+import ./goods { Contents }
+import ./purchase { Purchase }
+import ../helm
+import ../paint/fleet
+import ../prose
+import ../session
+
+pub view FleetPanel() {
+  <div class="orders">
+    <Purchase
+      order={:buy_ship}
+      label="Buy a ship"
+      class="primary"
+      on.bought={helm.plot_for_newest()}
+    />
+    <RecallButtons/>
+  </div>
+  <ul>
+    for index in 0..session.game.ships.size { <ShipCard index={index}/> }
+  </ul>
+}
+
+// Both show if one ship has been sent out again since the fleet was recalled.
+view RecallButtons() {
+  if not session.game.is_fleet_recalled() {
+    <button on.click={session.give(:recall)}>"Call all home"</button>
+  }
+  if session.game.ships.any(ship => ship.voyage.is_recalled) {
+    <button on.click={session.give(:resume)}>"Resume routes"</button>
+  }
+}
+
+view ShipCard(index: Int) {
+  ship = session.game.ships.get(index) else return
+  is_selected = index == helm.ship
+
+  <li class="ship" class.selected={is_selected} style.--ship={fleet.color_of(index)}>
+    <div class="line">
+      <button class="plain name" aria-pressed={is_selected} on.click={helm.select_ship(index)}>
+        {ship.name}
+      </button>
+      <small class="doing" class.warning={ship.voyage.needs_route()}>
+        {prose.doing(ship.voyage)}
+      </small>
+    </div>
+    <p class="route">{ship.voyage.route.map(stop => stop.town).join(" → ")}</p>
+    <div class="line">
+      <Contents hold={ship.hold}/>
+      <span class="strongbox">"{ship.strongbox.with_commas()} aboard"</span>
+    </div>
+    <div class="orders">
+      <button class="small" on.click={helm.plot_for(index)}>"New route"</button>
+      <button
+        class="small"
+        data-tip="Fly the takings to the Sugar Bowl, and then carry on"
+        disabled={ship.strongbox == 0 or ship.voyage.port == :sugar}
+        on.click={session.give(:bank(index))}
+      >
+        "Bank"
+      </button>
+      if ship.hull.larger() is some(hull) {
+        <Purchase
+          order={:refit(index)}
+          label="Refit"
+          class="small"
+          data-tip="{hull.title}: holds {hull.capacity}, and flies a little slower"
+        />
+      }
+    </div>
+  </li>
+}

@@ -1,0 +1,51 @@
+import test_tabs { becomes_true, in_row, wait }
+import ../playing { dish, sail, sit_down, text_of }
+
+with test_tabs
+
+test "a new ship is paid for once, and gets a route of its own" {
+  tab = sit_down()
+  sail(tab, "Butterwick", "Breadford")
+  tab.double_click("Buy a ship · 500")
+  expect text_of(tab, "#bowl") == "200" and tab.is_disabled("Buy a ship · 1,000")
+  tab.click(dish("Saltcombe"))
+  tab.click(dish("Soupthampton"))
+  tab.click("Set sail")
+  expect text_of(tab, ".name") == "Peppercorn | Caraway"
+  expect text_of(tab, ".route") == "Butterwick → Breadford | Saltcombe → Soupthampton"
+  expect text_of(tab, ".doing") == "Bound for Butterwick | Bound for Saltcombe"
+
+  // A new route that's abandoned leaves the old one alone.
+  tab.click(in_row("Peppercorn", "New route"))
+  expect tab.is_visible("Route for Peppercorn")
+  tab.click(dish("Saltcombe"))
+  tab.click("Cancel")
+  expect text_of(tab, ".route") == "Butterwick → Breadford | Saltcombe → Soupthampton"
+}
+
+test "banked takings pay for a refit, and the ship then carries on" {
+  tab = sit_down()
+  expect text_of(tab, ".contents") == "Empty, holds 8"
+  expect tab.is_disabled("Bank") and tab.is_disabled("Refit · 800")
+  sail(tab, "Butterwick", "Breadford")
+  tab.click("2×")
+  expect becomes_true(20s, () => tab.is_visible("240 aboard"))
+  tab.click("Bank")
+  expect becomes_true(20s, () => tab.is_visible("0 aboard"))
+  expect text_of(tab, "#bowl") == "840"
+  tab.click("Refit · 800")
+  expect text_of(tab, "#bowl") == "40" and text_of(tab, ".contents") == "8 crumbs (8/16)"
+  expect becomes_true(5s, () => tab.is_visible("Bound for Butterwick"))
+}
+
+test "a recalled fleet stays home until its routes are resumed" {
+  tab = sit_down()
+  sail(tab, "Butterwick", "Breadford")
+  tab.click("Call all home")
+  tab.click("4×")
+  wait(2s)
+  expect text_of(tab, ".doing") == "Home"
+  tab.click("Resume routes")
+  wait(250ms)
+  expect text_of(tab, ".doing") == "Bound for Butterwick"
+}

@@ -1,0 +1,14 @@
+import ../rules/orders { Order }
+import ../session
+
+// A button with an order's price on it. There's none if the order makes no sense now.
+pub view Purchase(order: Order, label: Str, on.bought, ...button) {
+  price = order.price_in(session.game) else return
+  <button
+    disabled={price > session.game.bowl}
+    on.click={if session.give(order) { on.bought() }}
+    ...
+  >
+    "{label} · {price.with_commas()}"
+  </button>
+}

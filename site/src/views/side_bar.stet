@@ -1,0 +1,5 @@
+import ./fleet_panel { FleetPanel }
+
+pub view SideBar() {
+  <aside><FleetPanel/></aside>
+}
