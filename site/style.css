@@ -29,6 +29,12 @@ body {
   background: none;
 }
 
+button:not(.primary, .danger, .plain, .link, .ghost, [role="tab"], .segmented *, th *, .helm li *) {
+  background-color: #f5d9b022;
+
+  &:hover:enabled { background-color: #f5d9b03a }
+}
+
 .emblem { display: inline-block; width: 1.2em; margin-right: 0.2em; vertical-align: -0.25em }
 
 /* On a narrow screen, the panels go under the table and the page scrolls. */

@@ -7,3 +7,8 @@ aside {
   border-radius: 12px;
   background: var(--panel);
 }
+
+aside :global([role="tablist"]) { flex: none; justify-content: space-between; gap: 0; padding: 0.2rem 0.9rem 0 }
+.panel { flex: 1; min-height: 0; margin: 0; padding: 0.6rem; overflow-y: auto }
+aside :global(.hint) { margin: 0 0.2rem 0.6rem; color: #c9b8a4; font-size: 0.92rem; line-height: 1.3 }
+aside :global(:is(td, th)) { padding-inline: 0.35rem }

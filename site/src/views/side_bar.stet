@@ -1,5 +1,30 @@
+import widgets/tabs
 import ./fleet_panel { FleetPanel }
+import ./trades_panel { TradesPanel }
+
+table Section | title: Str {
+  fleet       | "Fleet"
+  trades      | "Trades"
+}
 
 pub view SideBar() {
-  <aside><FleetPanel/></aside>
+  var section = Section.fleet
+
+  <aside>
+    <tabs.Tabs
+      id="papers"
+      aria-label="Papers"
+      items={Section.all}
+      selected={@section}
+      on.select={@section = value}
+    >
+      view label(item) { {item.title} }
+    </tabs.Tabs>
+    <tabs.Panel id="papers" class="panel">
+      match @section {
+        :fleet => <FleetPanel/>
+        :trades => <TradesPanel/>
+      }
+    </tabs.Panel>
+  </aside>
 }
