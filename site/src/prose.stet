@@ -36,3 +36,11 @@ pub fn doing(voyage: Voyage) -> Text {
   if voyage.needs_route() { return "Needs a route" }
   if voyage.motion == :flying { "Bound for {voyage.port.town}" } else { "At {voyage.port.town}" }
 }
+
+pub fn fate(dish: Dish) -> Text {
+  if dish.cleared_at() is none {
+    "Stays until coffee"
+  } else {
+    "Cleared after the {dish.last.name}"
+  }
+}

@@ -65,6 +65,14 @@ pub fn Game.last_seen(self, dish: Dish) -> Port {
   Port(dish, @evening.place_of(dish, 0.0))
 }
 
+// Whatever is made on the table, stored there or aboard a ship.
+pub fn Game.goods_on_hand(self) -> List<Good> {
+  Good.all.filter(good => {
+    @ports.any((dish, port) => dish.makes == good or (port.warehouse?.stock.count(good) else 0) > 0)
+      or @ships.any(ship => ship.hold.count(good) > 0)
+  })
+}
+
 pub fn Game.craved_at(self, dish: Dish) -> Good? {
   craving = try @evening.craving_at(@tick)
   if craving.dish == dish { craving.good } else { none }

@@ -70,3 +70,19 @@ test "a craving doubles a price, which then goes back" {
   play_until(edit game, 1140)
   expect game.ports[craving.dish].stall(craving.good).bid == usual
 }
+
+test "soup can be moved between warehouses after the tureen has gone, and sold to the roast" {
+  var game = sailing([:soup, :butter])
+  game.bowl = 9000
+  expect game.obey(:build_warehouse(:butter)) and game.obey(:stockpile(:butter, :soup))
+  play_until(edit game, 1200)
+  expect game.goods_on_hand().has(:soup) and not game.goods_on_hand().has(:gravy)
+  expect game.obey(:build_warehouse(:salad)) and game.obey(:stockpile(:salad, :soup))
+  expect game.obey(:open_warehouse(:butter)) and game.obey(:set_route(0, [:butter, :salad]))
+  play_until(edit game, 2400)
+  stored = game.ports[:salad].warehouse?.stock.count(:soup) else 0
+  expect stored >= 32 and game.ports[:butter].warehouse?.stock.total() == 0
+  expect game.obey(:open_warehouse(:salad)) and game.obey(:set_route(0, [:salad, :roast]))
+  while game.ports[:roast].delivered == 0 { game.step() }
+  expect game.ports[:roast].stall(:soup).bid == 142
+}

@@ -1,10 +1,12 @@
 import widgets/tabs
 import ./fleet_panel { FleetPanel }
 import ./trades_panel { TradesPanel }
+import ./warehouses_panel { WarehousesPanel }
 
 table Section | title: Str {
   fleet       | "Fleet"
   trades      | "Trades"
+  warehouses  | "Warehouses"
 }
 
 pub view SideBar() {
@@ -24,6 +26,7 @@ pub view SideBar() {
       match @section {
         :fleet => <FleetPanel/>
         :trades => <TradesPanel/>
+        :warehouses => <WarehousesPanel/>
       }
     </tabs.Panel>
   </aside>
