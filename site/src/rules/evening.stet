@@ -79,7 +79,7 @@ fn Evening.free_spot(self, course: Course, edit rng: random.Rng) -> Point {
 }
 
 fn Evening.serve(edit self, course: Course, edit rng: random.Rng) {
-  for dish in Dish.all.filter(it => it.first == course) {
+  for dish in menu.served_with(course) {
     @first_places[dish] = if dish == :sugar { spots[0] } else { @free_spot(course, edit rng) }
   }
 }

@@ -73,6 +73,8 @@ pub fn Dish.clearing_warning(self, tick: Int) -> Int? {
   if left <= clock.warning_ticks { left } else { none }
 }
 
+pub fn served_with(course: Course) -> List<Dish> { Dish.all.filter(dish => dish.first == course) }
+
 pub fn dishes_during(course: Course) -> List<Dish> {
   Dish.all.filter(dish => Int(dish.first) <= Int(course) <= Int(dish.last))
 }

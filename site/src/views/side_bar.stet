@@ -1,5 +1,7 @@
 import widgets/tabs
 import ./fleet_panel { FleetPanel }
+import ./log_panel { LogPanel }
+import ./menu_panel { MenuPanel }
 import ./trades_panel { TradesPanel }
 import ./warehouses_panel { WarehousesPanel }
 
@@ -7,6 +9,8 @@ table Section | title: Str {
   fleet       | "Fleet"
   trades      | "Trades"
   warehouses  | "Warehouses"
+  menu        | "Menu"
+  log         | "Log"
 }
 
 pub view SideBar() {
@@ -27,6 +31,8 @@ pub view SideBar() {
         :fleet => <FleetPanel/>
         :trades => <TradesPanel/>
         :warehouses => <WarehousesPanel/>
+        :menu => <MenuPanel/>
+        :log => <LogPanel/>
       }
     </tabs.Panel>
   </aside>
