@@ -32,10 +32,12 @@ pub fn toggle_stop(dish: Dish) {
 
 pub fn cancel() { @draft = none }
 
-// The next idle ship is selected afterward, since that's likely to be the next one plotted for.
+// The first route starts the dinner. The next idle ship is selected afterward, since that's likely
+// to be the next one plotted for.
 pub fn set_sail() {
   stops = @draft else return
   if not session.give(:set_route(@ship, stops)) { return }
   @draft = none
+  if session.game.tick == 0 { session.play_at(session.speed) }
   @ship = session.game.ships.find_where(it => it.voyage.needs_route()) else @ship
 }

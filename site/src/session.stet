@@ -43,4 +43,11 @@ task keep_time {
   }
 }
 
-fn step() { @game.step() }
+// The dinner stops for the player to think when a course is served, and shortly before the coffee.
+fn step() {
+  @game.step()
+  if @game.tick % clock.course_ticks == 0 or @game.tick == clock.last_call_tick {
+    @is_paused = true
+    @fraction = 0.0
+  }
+}

@@ -9,6 +9,7 @@ pub const clearing_ticks = 5 * ticks_per_second
 
 // How long the player is warned for, before a plate is cleared or the coffee comes.
 pub const warning_ticks = 25 * ticks_per_second
+pub const last_call_tick = coffee_tick - warning_ticks
 
 // The sailors count eight years to a course, which makes a dinner about a generation.
 pub const year_ticks = course_ticks / 8

@@ -1,4 +1,5 @@
 import extra/sortable { Sortable }
+import ../advice
 import ../helm
 import ../paint/fleet
 import ../prose
@@ -7,8 +8,31 @@ import ../session
 
 pub view HelmBar() {
   <section class="helm" aria-label="Helm">
-    if helm.draft is some(stops) { <Draft stops={stops}/> }
+    if helm.draft is some(stops) { <Draft stops={stops}/> } else { <FirstMate/> }
   </section>
+}
+
+view FirstMate() {
+  live said = advice.for_game(session.game)
+
+  <div class="words">
+    <strong id="headline" role="status">{@said.headline}</strong>
+    <p>{@said.detail}</p>
+  </div>
+  match @said.remedy {
+    some(:plot(ship)) => <button class="primary" on.click={helm.plot_for(ship)}>
+      "Route {session.game.ships[ship].name}"
+    </button>
+    some(:give(label, order)) => <button class="primary" on.click={session.give(order)}>
+      {label}
+    </button>
+    none => {}
+  }
+  if session.is_paused and session.game.tick > 0 and not session.game.is_over() {
+    <button class.primary={@said.remedy is none} on.click={session.play_at(session.speed)}>
+      "Carry on"
+    </button>
+  }
 }
 
 view Draft(stops: List<Dish>) {

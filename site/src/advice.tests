@@ -1,0 +1,31 @@
+fn advice_at(edit game: Game, tick: Int) -> Advice {
+  while game.tick < tick { game.step() }
+  for_game(game)
+}
+
+test "the advice follows a dinner from the first route to the coffee" {
+  var game = Game(1)
+  expect for_game(game).headline == "Drag from Butterwick to Breadford"
+  expect game.obey(:set_route(0, [:salt, :soup]))
+  expect for_game(game).headline == "You can afford another ship"
+  expect advice_at(edit game, 500).detail.ends_with("for another 33 s.")
+  expect advice_at(edit game, 1150).headline == "The waiter is clearing"
+  expect advice_at(edit game, 1200) == Advice {
+    headline: "The fish is served",
+    detail: "Fishguard, Lemonster and Saladbury are open for trade.",
+    remedy: :plot(0),
+  }
+
+  expect advice_at(edit game, 1201).headline == "Peppercorn needs a route"
+  expect advice_at(edit game, 4550).remedy == :give("Bring them in", :recall)
+  expect game.obey(:recall) and for_game(game).remedy is none
+}
+
+test "a stockpile is pointed out when its buyer comes, and again before it's lost" {
+  var game = Game(1)
+  expect game.obey(:build_warehouse(:butter)) and game.obey(:stockpile(:butter, :soup))
+  expect game.obey(:set_route(0, [:soup, :butter]))
+  expect advice_at(edit game, 2401).headline == "Roastock is begging for soup"
+  expect for_game(game).remedy == :give("Open it", :open_warehouse(:butter))
+  expect advice_at(edit game, 3300).headline == "Butterwick is about to be cleared"
+}
