@@ -37,6 +37,22 @@ button:not(.primary, .danger, .plain, .link, .ghost, [role="tab"], .segmented *,
 
 .emblem { display: inline-block; width: 1.2em; margin-right: 0.2em; vertical-align: -0.25em }
 
+.parchment {
+  width: min(32rem, 100vw - 1rem);
+  padding: 2rem clamp(1.2rem, 5vw, 2.2rem);
+  outline: 3px double #c9a03c;
+  outline-offset: -11px;
+  background: #fbf3e0;
+  color: #38271c;
+  text-align: center;
+
+  &::backdrop { background: #170f0c70; backdrop-filter: none }
+  h2 { margin: 0; font-size: 1.9rem; line-height: 1.15 }
+  .motto { margin: 0.3rem 0; color: #6b5643; font-style: italic }
+  footer { display: flex; flex-wrap: wrap; justify-content: center; gap: 0.6rem; margin-top: 1.2rem }
+  footer button { padding: 0.6rem 1.1rem; border: 1px solid #c9a03c }
+}
+
 /* On a narrow screen, the panels go under the table and the page scrolls. */
 @media (max-width: 56rem) {
   .game {

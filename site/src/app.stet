@@ -1,8 +1,12 @@
+import widgets/dialog
 import widgets/tooltips
+import ./session
 import ./views/board { Board }
 import ./views/helm_bar { HelmBar }
+import ./views/reckoning { Reckoning }
 import ./views/side_bar { SideBar }
 import ./views/top_bar { TopBar }
+import ./views/welcome { Welcome }
 
 view Page() {
   <main class="game dark">
@@ -10,6 +14,8 @@ view Page() {
     <Board/>
     <HelmBar/>
     <SideBar/>
+    if session.shows_help { <Welcome/> } else if session.shows_reckoning { <Reckoning/> }
+    <dialog.ConfirmDialog/>
     <tooltips.Tooltips/>
   </main>
 }

@@ -4,6 +4,7 @@ with test_tabs
 
 test "the table is laid, and turns to fit a phone" {
   tab = open_tab("/")
+  tab.click("Take command")
   tab.resize(390, 800)
   wait(100ms)
   box = tab.bounding_box(css("#cloth"))
@@ -14,6 +15,7 @@ test "the table is laid, and turns to fit a phone" {
 
 test "the clock runs at the chosen pace, and not while it's paused or the tab is hidden" {
   tab = open_tab("/")
+  tab.click("Take command")
   tab.set_frame_rate(10)
   tab.click("4×")
   wait(2600ms)

@@ -7,6 +7,11 @@ pub var ship = 0
 // The dinner waits while there's a draft, so its stops can't be cleared from under it.
 pub var draft: List<Dish>? = none
 
+pub fn reset() {
+  @ship = 0
+  @draft = none
+}
+
 pub fn select_ship(index: Int) { @ship = index }
 
 pub fn plot(stops: [Dish]) {

@@ -1,10 +1,18 @@
 // Steps that the page tests share.
-import test_tabs { BrowserTab, TestColor, css, open_tab, role, wait }
+import test_tabs { BrowserTab, TestColor, css, open_tab, wait, role, wait }
 
 pub fn sit_down() -> BrowserTab {
   tab = open_tab("/")
   tab.set_frame_rate(4)
+  tab.click("Take command")
   tab
+}
+
+// Plays at full speed until the dinner stops by itself.
+pub fn carry_on_until(tab: BrowserTab, headline: Str) {
+  tab.click("4×")
+  wait(31s)
+  expect text_of(tab, "#headline") == headline
 }
 
 pub fn dish(town: Str) -> Text { css(`.dish[aria-label="` + town + `"]`) }

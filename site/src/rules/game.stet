@@ -55,6 +55,12 @@ pub fn Game.dishes(self) -> List<Dish> { Dish.all.filter(dish => @ports.has(dish
 pub fn Game.sugar_aloft(self) -> Int { @ships.sum(ship => ship.strongbox) }
 pub fn Game.is_fleet_recalled(self) -> Bool { @ships.all(ship => ship.voyage.is_recalled) }
 
+pub fn Game.delivered(self) -> Int { Dish.all.sum(dish => @last_seen(dish).delivered) }
+
+pub fn Game.lost(self) -> Int {
+  @chronicle.sum(entry => if entry.news is :warehouse_lost(_, crumbs) { crumbs } else { 0 })
+}
+
 // A port as it is now, as it was when it was cleared, or as it will be when it's served.
 pub fn Game.last_seen(self, dish: Dish) -> Port {
   if @ports.get(dish) is some(port) { return port }

@@ -46,6 +46,7 @@ test "a warehouse goes with its plate, and one on another plate stays" {
   play_until(edit game, 1150)
   expect game.dishes().filter(dish => game.ports[dish].warehouse is not none) == [:bread]
   expect game.chronicle.last() == Entry { tick: 1150, news: :warehouse_lost(:soup, 1) }
+  expect game.lost() == 1
 }
 
 test "a ship that's bound for the soup diverts as it's cleared" (seed: u8, lead: u8) {

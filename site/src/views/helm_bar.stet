@@ -28,7 +28,9 @@ view FirstMate() {
     </button>
     none => {}
   }
-  if session.is_paused and session.game.tick > 0 and not session.game.is_over() {
+  if session.game.is_over() {
+    <button class="primary" on.click={session.show_reckoning(true)}>"See your score"</button>
+  } else if session.is_paused and session.game.tick > 0 {
     <button class.primary={@said.remedy is none} on.click={session.play_at(session.speed)}>
       "Carry on"
     </button>

@@ -23,6 +23,8 @@ dt { color: var(--muted-foreground); font-size: 0.8rem; line-height: 1.1 }
 dd { margin: 0; font-size: 1.45rem; line-height: 1.1 }
 #bowl { color: var(--gold); font-weight: bold }
 
+.controls { display: flex; align-items: center; gap: 0.2rem }
+
 @media (max-width: 36rem) {
   header { column-gap: 0.5rem }
   h1 { font-size: 1.15rem }

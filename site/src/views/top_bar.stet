@@ -16,7 +16,12 @@ pub view TopBar() {
         <dd id="bowl">{session.game.bowl.with_commas()}</dd>
       </div>
     </dl>
-    <Pace/>
+    <div class="controls">
+      <Pace/>
+      <button class="ghost icon" aria-label="How to play" on.click={session.show_help(true)}>
+        <Icon name={icons.circle_question_mark}/>
+      </button>
+    </div>
   </header>
 }
 

@@ -1,0 +1,32 @@
+import test_tabs { becomes_true, wait }
+import ../playing { carry_on_until, sail, sit_down, text_of }
+
+with test_tabs
+
+test "a whole dinner stops at each course, and scores only what reached the bowl" {
+  set_time_limit(4m)
+  tab = sit_down()
+  sail(tab, "Butterwick", "Breadford")
+  expect becomes_true(20s, () => tab.is_visible("240 aboard"))
+  tab.click("Call all home")
+  for headline in ["The fish is served", "The roast is served", "The dessert is served"] {
+    carry_on_until(tab, headline)
+  }
+
+  carry_on_until(tab, "The coffee is coming")
+  expect text_of(tab, ".now") == "Dessert 0:25"
+  tab.click("Carry on")
+  wait(7s)
+
+  // One load of butter left 840 in the bowl, and the eight crumbs aboard fetch 68 there.
+  expect text_of(tab, "#score") == "908 grains in the Sugar Bowl"
+  expect text_of(tab, "dialog dd") == "8 crumbs | 0 crumbs | 0 | Peppercorn, 208 | 908"
+  expect text_of(tab, "#next-rank") == "Another 4,092 would have made you Napkin Pedlar."
+
+  tab.press("escape")
+  tab.click("New route")
+  expect not tab.is_visible("Set sail")
+  tab.click("See your score")
+  tab.click("Another dinner")
+  expect text_of(tab, ".now") == "Soup 2:00" and text_of(tab, "#bowl") == "700"
+}
