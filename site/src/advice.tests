@@ -1,5 +1,5 @@
 fn advice_at(edit game: Game, tick: Int) -> Advice {
-  while game.tick < tick { game.step() }
+  game.run_until(tick)
   for_game(game)
 }
 

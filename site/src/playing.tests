@@ -1,10 +1,20 @@
 // Steps that the page tests share.
-import test_tabs { BrowserTab, TestColor, css, open_tab, wait, role, wait }
+import json
+import test_tabs { BrowserTab, TestColor, css, open_blank_tab, open_tab, wait }
+import ./rules/journal { Journal }
 
 pub fn sit_down() -> BrowserTab {
   tab = open_tab("/")
   tab.set_frame_rate(4)
   tab.click("Take command")
+  tab
+}
+
+pub fn resume(saved: Journal) -> BrowserTab {
+  tab = open_blank_tab()
+  tab.store(:local, "dinner", json.encode(saved))
+  tab.visit("/")
+  tab.set_frame_rate(4)
   tab
 }
 

@@ -1,7 +1,9 @@
-// The dinner that's being played, and its clock.
+// The dinner that's being played, its clock, and what's kept of it in the browser.
+import storage
 import ./helm
 import ./rules/clock
 import ./rules/game { Game }
+import ./rules/journal { Given, Journal }
 import ./rules/orders { Order }
 
 const tick_ms = 1000.0 / F64(clock.ticks_per_second)
@@ -10,13 +12,17 @@ const tick_ms = 1000.0 / F64(clock.ticks_per_second)
 const longest_frame_ms = 250.0
 
 // Everyone's first dinner is the same one.
-const first_seed = 1
+const first_dinner = Journal { seed: 1 }
 
-pub var seed = first_seed
-pub var game = Game(first_seed)
-pub var best_score = 0
-pub var shows_help = true
-pub var shows_reckoning = false
+live saved_dinner = storage.slot("dinner", first_dinner)
+live saved_best = storage.slot("best score", 0)
+
+// Each tab has its own journal, so that two tabs never mix their orders into one.
+var journal = @saved_dinner.value
+pub var game = @journal.replay()
+
+pub var shows_help = @journal == first_dinner and @saved_best.value == 0
+pub var shows_reckoning = @game.is_over()
 pub var is_paused = true
 pub var speed = 1
 
@@ -24,23 +30,36 @@ pub var speed = 1
 var fraction = 0.0
 
 pub live time = F64(@game.tick) + @fraction
+pub live seed = @journal.seed
+pub live best_score = max(@saved_best.value, if @game.is_over() { @game.bowl } else { 0 })
 
 pub fn start(new_seed: Int) {
   helm.reset()
-  @seed = new_seed
+  @journal = Journal { seed: new_seed }
   @game = Game(new_seed)
   @fraction = 0.0
   @speed = 1
   @is_paused = true
   @shows_help = false
   @shows_reckoning = false
+  save()
 }
 
 pub fn show_help(is_shown: Bool) { @shows_help = is_shown }
 pub fn show_reckoning(is_shown: Bool) { @shows_reckoning = is_shown }
 
 // Returns false if the order is refused.
-pub fn give(order: Order) -> ignorable Bool { @game.obey(order) }
+pub fn give(order: Order) -> ignorable Bool {
+  if not @game.obey(order) { return false }
+  @journal.orders.push(Given { tick: @game.tick, order })
+  save()
+  true
+}
+
+fn save() {
+  @journal.tick = @game.tick
+  @saved_dinner.set(@journal)
+}
 
 pub fn toggle_pause() { @is_paused = not @is_paused }
 
@@ -67,13 +86,14 @@ task keep_time {
 // The dinner stops for the player to think when a course is served, and shortly before the coffee.
 fn step() {
   @game.step()
+  if @game.tick % clock.ticks_per_second == 0 { save() }
   if @game.tick % clock.course_ticks == 0 or @game.tick == clock.last_call_tick {
     @is_paused = true
     @fraction = 0.0
   }
 
   if @game.is_over() {
-    @best_score = max(@best_score, @game.bowl)
+    @saved_best.set(@best_score)
     @shows_reckoning = true
   }
 }

@@ -132,6 +132,10 @@ pub fn Game.step(edit self) {
   if @is_over() { @pour_coffee() }
 }
 
+pub fn Game.run_until(edit self, tick: Int) {
+  while @tick < tick and not @is_over() { @step() }
+}
+
 fn Game.record(edit self, take news: News) { @chronicle.push(Entry { tick: @tick, news }) }
 
 fn Game.serve(edit self, course: Course) {

@@ -1,7 +1,3 @@
-fn play_until(edit game: Game, tick: Int) {
-  while game.tick < tick { game.step() }
-}
-
 fn sailing(route: [Dish]) -> Game {
   var game = Game(1)
   game.ships[0].voyage.follow(route)
@@ -10,7 +6,7 @@ fn sailing(route: [Dish]) -> Game {
 
 test "each course has just the ports that the menu promised" (course: Course) {
   var game = Game(1)
-  play_until(edit game, course.starts_at())
+  game.run_until(course.starts_at())
   expect game.dishes() == menu.dishes_during(course)
 }
 
@@ -21,7 +17,7 @@ test "takings aren't in the bowl until the ship brings them" {
   // The butter cost 9 to 16 and fetched 44 to 37, and crumbs for the way back cost 7 to 14.
   expect game.bowl == 700 - 100 and game.sugar_aloft() == 324 - 84
   game.ships[0].voyage.recall()
-  play_until(edit game, clock.coffee_tick - 1)
+  game.run_until(clock.coffee_tick - 1)
   expect game.bowl == 840 and game.sugar_aloft() == 0
 
   // The crumbs reached the bowl too, and fetch 12 down to 5 at coffee.
@@ -31,7 +27,7 @@ test "takings aren't in the bowl until the ship brings them" {
 
 test "sugar that's still aloft at coffee doesn't count" {
   var game = sailing([:butter, :bread])
-  play_until(edit game, clock.coffee_tick - 1300)
+  game.run_until(clock.coffee_tick - 1300)
   game.tick = clock.coffee_tick - 1
   game.ships[0].voyage.recall()
   for _ in 0..300 { game.step() }
@@ -43,7 +39,7 @@ test "a warehouse goes with its plate, and one on another plate stays" {
   expect warehouse.stock.load(:salt)
   game.ports[:soup].warehouse = warehouse
   game.ports[:bread].warehouse = warehouse
-  play_until(edit game, 1150)
+  game.run_until(1150)
   expect game.dishes().filter(dish => game.ports[dish].warehouse is not none) == [:bread]
   expect game.chronicle.last() == Entry { tick: 1150, news: :warehouse_lost(:soup, 1) }
   expect game.lost() == 1
@@ -51,9 +47,9 @@ test "a warehouse goes with its plate, and one on another plate stays" {
 
 test "a ship that's bound for the soup diverts as it's cleared" (seed: u8, lead: u8) {
   var game = Game(seed)
-  play_until(edit game, 1149 - Int(lead))
+  game.run_until(1149 - Int(lead))
   game.ships[0].voyage.follow([:soup])
-  play_until(edit game, 1149)
+  game.run_until(1149)
   place = game.ships[0].voyage.place
   game.step()
   nearest = game.dishes().map(dish => place.distance_to(game.evening.place_of(dish, 1150.0))).min()
@@ -66,9 +62,9 @@ test "a craving doubles a price, which then goes back" {
   var game = Game(1)
   craving = game.evening.cravings[0]
   usual = game.ports[craving.dish].stall(craving.good).bid
-  play_until(edit game, 820)
+  game.run_until(820)
   expect game.ports[craving.dish].stall(craving.good).bid == 2 * usual
-  play_until(edit game, 1140)
+  game.run_until(1140)
   expect game.ports[craving.dish].stall(craving.good).bid == usual
 }
 
@@ -76,11 +72,11 @@ test "soup can be moved between warehouses after the tureen has gone, and sold t
   var game = sailing([:soup, :butter])
   game.bowl = 9000
   expect game.obey(:build_warehouse(:butter)) and game.obey(:stockpile(:butter, :soup))
-  play_until(edit game, 1200)
+  game.run_until(1200)
   expect game.goods_on_hand().has(:soup) and not game.goods_on_hand().has(:gravy)
   expect game.obey(:build_warehouse(:salad)) and game.obey(:stockpile(:salad, :soup))
   expect game.obey(:open_warehouse(:butter)) and game.obey(:set_route(0, [:butter, :salad]))
-  play_until(edit game, 2400)
+  game.run_until(2400)
   stored = game.ports[:salad].warehouse?.stock.count(:soup) else 0
   expect stored >= 32 and game.ports[:butter].warehouse?.stock.total() == 0
   expect game.obey(:open_warehouse(:salad)) and game.obey(:set_route(0, [:salad, :roast]))

@@ -1,0 +1,41 @@
+import test_tabs { becomes_true, open_blank_tab, wait }
+import ./playing { resume, sail, sit_down, text_of }
+
+with test_tabs
+
+test "a reload brings the dinner back, paused" {
+  tab = sit_down()
+  sail(tab, "Butterwick", "Breadford")
+  expect becomes_true(20s, () => tab.is_visible("240 aboard"))
+  wait(1s)
+  before = text_of(tab, ".now, #bowl, #aloft, .route, .contents")
+  tab.reload()
+  wait(3s)
+  expect text_of(tab, ".now, #bowl, #aloft, .route, .contents") == before
+  expect tab.is_visible("Carry on")
+}
+
+test "a save that can't be read gives a fresh dinner" {
+  tab = open_blank_tab()
+  tab.store(:local, "dinner", "soup stain")
+  tab.visit("/")
+  tab.click("Take command")
+  expect text_of(tab, "#bowl") == "700"
+}
+
+test "the dinner goes on if the browser has no room to save it" {
+  tab = sit_down()
+  tab.set_storage_full(true)
+  sail(tab, "Butterwick", "Breadford")
+  expect becomes_true(20s, () => tab.is_visible("240 aboard"))
+}
+
+test "a worse dinner leaves the best score alone" {
+  tab = resume(Journal { seed: 3, tick: 4795 })
+  tab.store(:local, "best score", "5000")
+  tab.click("Carry on")
+  wait(1s)
+  tab.reload()
+  expect text_of(tab, "#score") == "700 grains in the Sugar Bowl"
+  expect text_of(tab, "dialog dd").ends_with("| 5,000")
+}
