@@ -1,5 +1,6 @@
 import widgets/dialog
 import widgets/tooltips
+import ./keys
 import ./session
 import ./views/board { Board }
 import ./views/helm_bar { HelmBar }
@@ -9,7 +10,7 @@ import ./views/top_bar { TopBar }
 import ./views/welcome { Welcome }
 
 view Page() {
-  <main class="game dark">
+  <main class="game dark" on.keydown={keys.press(event)}>
     <TopBar/>
     <Board/>
     <HelmBar/>

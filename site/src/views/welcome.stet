@@ -1,5 +1,7 @@
 import widgets/dialog
+import widgets/shortcuts
 import ./goods { Emblem }
+import ../keys
 import ../session
 
 pub view Welcome() {
@@ -35,6 +37,10 @@ pub view Welcome() {
         </p>
       </li>
     </ul>
+    <details class="wide-only">
+      <summary>"Keys"</summary>
+      <shortcuts.Sheet commands={keys.commands}/>
+    </details>
     <footer>
       if session.game.tick > 0 { <button on.click={start_over()}>"Start over"</button> }
       <button class="primary" autofocus on.click={session.show_help(false)}>

@@ -1,0 +1,25 @@
+import test_tabs { wait }
+import ./playing { dish, sit_down, text_of }
+
+with test_tabs
+
+test "the fleet can be commanded from the keyboard alone" {
+  tab = sit_down()
+  tab.press_in("Buy a ship · 500", "enter")
+  tab.press("escape")
+  expect not tab.is_visible("Set sail")
+  tab.press("n")
+  tab.press("r")
+  tab.press("s")
+  expect tab.is_visible("Route for Peppercorn")
+  for town in ["Saltcombe", "Soupthampton"] { tab.press_in(dish(town), "enter") }
+  tab.press_in("Move Saltcombe", "space")
+  tab.press("right")
+  tab.press("space")
+  tab.press("s")
+  expect text_of(tab, ".selected .name") == "Caraway"
+  expect text_of(tab, ".doing") == "Bound for Soupthampton | Needs a route"
+  for key in ["p", "n", "b"] { tab.press(key) }
+  wait(2s)
+  expect text_of(tab, ".now, .selected .doing") == "Soup 2:00 | Bound for Sugar Bowl"
+}
