@@ -10,13 +10,12 @@ pub const stockpile_limit = 40
 
 // What a captain knows about the other stops on the route.
 pub data Outlook {
-  has_other_stops: Bool = false,
+  sells_leftovers: Bool = false,
   buyers: List<Stall> = [],
   stockpile_room: Map<Good, Int> = Map(),
 }
 
 pub fn Outlook.add(edit self, port: Port) {
-  @has_other_stops = true
   for good in port.dish.wanted() { @buyers.push(port.stall(good)) }
   if port.warehouse is some(warehouse) and warehouse.stockpiling is some(good) {
     @stockpile_room.get_or_insert(good, 0) += warehouse.stock.room()
@@ -52,10 +51,10 @@ fn stockpile(good: Good, edit port: Port, edit hold: Hold, edit cash: Int) {
 }
 
 // Sells every crumb that wouldn't fetch more at a later stop. So cargo that no stop wants is sold
-// off to free the hold, but a ship with nowhere else to go keeps it and waits for orders.
+// off to free the hold, except by a ship that's waiting for a new route.
 fn sell(good: Good, edit port: Port, edit hold: Hold, edit cash: Int, outlook: Outlook) {
   is_wanted = port.dish.is_buyer_of(good)
-  if not is_wanted and (not outlook.has_other_stops or outlook.demand_above(good, 0) > 0) { return }
+  if not is_wanted and (not outlook.sells_leftovers or outlook.demand_above(good, 0) > 0) { return }
   while hold.count(good) > outlook.demand_above(good, port.stall(good).bid) {
     if not port.stall(good).sell(edit hold, edit cash) { return }
     if is_wanted { port.delivered += 1 }

@@ -7,7 +7,7 @@ data Visit { port: Port, hold: Hold = Hold(10), cash: Int = 1000 }
 fn visit_to(dish: Dish) -> Visit { Visit { port: Port(dish, Point {}) } }
 
 fn Visit.trade_before(edit self, stops: [Dish]) {
-  var outlook = Outlook {}
+  var outlook = Outlook { sells_leftovers: not stops.is_empty() }
   for dish in stops { outlook.add(Port(dish, Point {})) }
   trade(edit @port, edit @hold, edit @cash, outlook)
 }

@@ -83,3 +83,15 @@ test "soup can be moved between warehouses after the tureen has gone, and sold t
   while game.ports[:roast].delivered == 0 { game.step() }
   expect game.ports[:roast].stall(:soup).bid == 142
 }
+
+test "a ship whose route is broken up keeps its cargo for the next one" (seed: u8) {
+  var game = Game(seed)
+  game.run_until(3300)
+  expect game.obey(:set_route(0, [:bread, :salad]))
+  while game.ships[0].hold.total() == 0 { game.step() }
+  expect game.obey(:recall)
+  game.run_until(3549)
+  expect game.obey(:set_route(0, [:salad, :berries]))
+  game.run_until(3800)
+  expect game.ships[0].hold.count(:crumbs) == 8
+}

@@ -63,7 +63,7 @@ pub fn Ship.sell_up(edit self, edit port: Port, edit bowl: Size) {
   claim identical(@voyage, old @voyage)
 
   var cash = 0
-  captain.trade(edit port, edit @hold, edit cash, Outlook { has_other_stops: true })
+  captain.trade(edit port, edit @hold, edit cash, Outlook { sells_leftovers: true })
   @profit += cash
   bowl += cash
 }
