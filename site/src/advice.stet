@@ -2,7 +2,7 @@
 import ./prose
 import ./rules/clock
 import ./rules/game { Game }
-import ./rules/menu
+import ./rules/menu { Good }
 import ./rules/orders { Order }
 import ./rules/trades
 
@@ -14,12 +14,10 @@ pub data Advice { headline: Text, detail: Text, remedy: Remedy? = none }
 pub fn for_game(game: Game) -> Advice {
   most_urgent_first = [
     on_first_route(game), on_coffee(game), on_new_course(game), on_warehouses(game),
-    on_idle_ships(game), on_craving(game), on_growth(game),
+    on_idle_ships(game), on_empty_bowl(game), on_craving(game), on_growth(game),
   ]
   most_urgent_first.filter_map(advice => advice).first() else on_quiet_times(game)
 }
-
-fn idle_ship(game: Game) -> Int? { game.ships.find_where(ship => ship.voyage.needs_route()) }
 
 fn on_first_route(game: Game) -> Advice? {
   has_sailed = game.ships.any(ship => not ship.voyage.route.is_empty())
@@ -56,7 +54,7 @@ fn on_new_course(game: Game) -> Advice? {
   Advice {
     headline: "The {course.name} is served",
     detail: "{prose.towns(menu.served_with(course))} are open for trade.",
-    remedy: idle_ship(game).map(index => Remedy.plot(index)),
+    remedy: trades.first_idle_ship(game).map(index => Remedy.plot(index)),
   }
 }
 
@@ -96,11 +94,19 @@ fn on_idle_ships(game: Game) -> Advice? {
     }
   }
 
-  index = try idle_ship(game)
+  index = try trades.first_idle_ship(game)
   Advice {
     headline: "{game.ships[index].name} needs a route",
     detail: "Join a dish that sells something to one that wants it. Trades has the list.",
     remedy: :plot(index),
+  }
+}
+
+fn on_empty_bowl(game: Game) -> Advice? {
+  if Good.all.all(good => good.home_price < game.bowl) { return none }
+  Advice {
+    headline: "The Sugar Bowl is all but empty",
+    detail: "A ship with no takings buys on its credit. Bank some, or start over from How to play.",
   }
 }
 

@@ -25,6 +25,7 @@ test "a stockpile is pointed out when its buyer comes, and again before it's los
   var game = Game(1)
   expect game.obey(:build_warehouse(:butter)) and game.obey(:stockpile(:butter, :soup))
   expect game.obey(:set_route(0, [:soup, :butter]))
+  expect advice_at(edit game, 1000).headline == "The Sugar Bowl is all but empty"
   expect advice_at(edit game, 2401).headline == "Roastock is begging for soup"
   expect for_game(game).remedy == :give("Open it", :open_warehouse(:butter))
   expect advice_at(edit game, 3300).headline == "Butterwick is about to be cleared"

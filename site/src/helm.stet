@@ -1,5 +1,6 @@
 // What the player has selected, and the route that's being plotted.
 import ./rules/menu { Dish }
+import ./rules/trades
 import ./session
 
 pub var ship = 0
@@ -13,6 +14,7 @@ pub fn reset() {
 }
 
 pub fn select_ship(index: Int) { @ship = index }
+pub fn select_idle_ship() { @ship = trades.first_idle_ship(session.game) else @ship }
 
 pub fn plot(stops: [Dish]) {
   if not session.game.is_over() { @draft = stops.filter(stop => session.game.ports.has(stop)) }
@@ -44,5 +46,5 @@ pub fn set_sail() {
   if not session.give(:set_route(@ship, stops)) { return }
   @draft = none
   if session.game.tick == 0 { session.play_at(session.speed) }
-  @ship = session.game.ships.find_where(it => it.voyage.needs_route()) else @ship
+  select_idle_ship()
 }

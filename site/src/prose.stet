@@ -1,9 +1,8 @@
 // The sentences that the page makes up from the state of the game.
 import ./rules/game { Game }
 import ./rules/menu { Dish }
-import ./rules/ship { Hull }
+import ./rules/ship { Hull, Ship }
 import ./rules/trades
-import ./rules/voyage { Voyage }
 
 pub fn listed(names: [Text]) -> Text {
   if names.size < 2 { return names.join("") }
@@ -17,7 +16,7 @@ pub fn route_summary(stops: [Dish], hull: Hull, game: Game) -> Text {
     return "Pick two or more dishes, in the order that the ship should call."
   }
 
-  hauls = trades.among(stops, game).map(trade => "{trade.good.name} to {trade.to.town}")
+  hauls = trades.hauls(stops, game).map(((good, stop)) => "{good.name} to {stop.town}")
   cargo = if hauls.is_empty() {
     "No stop wants what another sells."
   } else {
@@ -28,12 +27,13 @@ pub fn route_summary(stops: [Dish], hull: Hull, game: Game) -> Text {
   "{cargo} A lap takes {trades.lap_seconds(stops, hull, game)} s{banking}."
 }
 
-pub fn doing(voyage: Voyage) -> Text {
+pub fn doing(ship: Ship, game: Game) -> Text {
+  voyage = ship.voyage
   if voyage.is_recalled {
     return if voyage.is_home() { "Home" } else { "Flying home" }
   }
 
-  if voyage.needs_route() { return "Needs a route" }
+  if trades.needs_route(ship, game) { return "Needs a route" }
   if voyage.motion == :flying { "Bound for {voyage.port.town}" } else { "At {voyage.port.town}" }
 }
 

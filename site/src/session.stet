@@ -90,6 +90,7 @@ fn step() {
   if @game.tick % clock.course_ticks == 0 or @game.tick == clock.last_call_tick {
     @is_paused = true
     @fraction = 0.0
+    helm.select_idle_ship()
   }
 
   if @game.is_over() {

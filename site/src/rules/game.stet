@@ -74,7 +74,7 @@ pub fn Game.last_seen(self, dish: Dish) -> Port {
 // Whatever is made on the table, stored there or aboard a ship.
 pub fn Game.goods_on_hand(self) -> List<Good> {
   Good.all.filter(good => {
-    @ports.any((dish, port) => dish.makes == good or (port.warehouse?.stock.count(good) else 0) > 0)
+    @ports.any((dish, port) => dish.makes == good or port.stored(good) > 0)
       or @ships.any(ship => ship.hold.count(good) > 0)
   })
 }

@@ -30,6 +30,18 @@ pub fn usual_price(dish: Dish, good: Good) -> Int {
 
 pub fn Port.stall(self, good: Good) -> edit Stall { @stalls[Int(good)] }
 
+// What a ship can load here, from the market or from an open warehouse.
+pub fn Port.supplies(self) -> List<Good> {
+  is_open = @warehouse?.stockpiling is none
+  Good.all.filter(good => @dish.makes == good or (is_open and @stored(good) > 0))
+}
+
+pub fn Port.stored(self, good: Good) -> Int { @warehouse?.stock.count(good) else 0 }
+
+pub fn Port.has_use_for(self, good: Good) -> Bool {
+  @dish.is_buyer_of(good) or (@warehouse?.stockpiling == good and @warehouse?.stock.room() != 0)
+}
+
 pub type Mood = glutted | steady | eager
 
 pub fn Port.mood_for(self, good: Good) -> Mood {

@@ -21,7 +21,7 @@ fn manage_fleet(edit game: Game, style: Style) {
   if style != :frugal and game.tick < 3900 { _ = game.obey(:buy_ship) }
   for i in 0..game.ships.size {
     if style != :frugal and game.tick < 3900 and game.ships.size > 3 { _ = game.obey(:refit(i)) }
-    if game.ships[i].voyage.needs_route() or game.tick % clock.course_ticks == 0 {
+    if trades.needs_route(game.ships[i], game) or game.tick % clock.course_ticks == 0 {
       if best_pairs(game).get(i) is some(pair) { _ = game.obey(:set_route(i, pair)) }
     }
 

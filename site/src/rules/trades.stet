@@ -2,7 +2,7 @@
 import ./clock
 import ./game { Game }
 import ./menu { Dish, Good }
-import ./ship { Hull }
+import ./ship { Hull, Ship }
 import ./voyage
 
 pub data Trade { good: Good, from: Dish, to: Dish, ask: Int, bid: Int }
@@ -21,6 +21,28 @@ pub fn among(dishes: [Dish], game: Game) -> List<Trade> {
   }
 
   found
+}
+
+// What a ship on this route would deliver, and where. Unlike `among`, this counts warehouses.
+pub fn hauls(route: [Dish], game: Game) -> List<(Good, Dish)> {
+  goods = route.flat_map(stop => game.ports[stop].supplies())
+  var found = List<(Good, Dish)>()
+  for good in Set.of(goods) {
+    for stop in route.filter(it => game.ports[it].has_use_for(good)) { found.push((good, stop)) }
+  }
+
+  found
+}
+
+pub fn needs_route(ship: Ship, game: Game) -> Bool {
+  route = ship.voyage.route
+  if ship.voyage.is_recalled { return false }
+  can_deliver = ship.hold.goods().any(good => route.any(it => game.ports[it].has_use_for(good)))
+  route.size < 2 or (hauls(route, game).is_empty() and not can_deliver)
+}
+
+pub fn first_idle_ship(game: Game) -> Int? {
+  game.ships.find_where(ship => needs_route(ship, game))
 }
 
 // How long one lap of a route takes while the dishes stay where they are.

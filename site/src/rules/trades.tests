@@ -27,3 +27,14 @@ test "the times that are quoted are the times that a ship takes" {
   expect game.obey(:recall)
   expect quoted_flight == clock.seconds_in(ticks_to_next_call(edit game, :sugar))
 }
+
+test "a route is worth sailing while it has a stockpile to fill or a warehouse to empty" {
+  var game = Game(1)
+  expect game.obey(:set_route(0, [:bread, :salt])) and first_idle_ship(game) == 0
+  expect game.obey(:build_warehouse(:salt)) and game.obey(:stockpile(:salt, :crumbs))
+  expect hauls([:bread, :salt], game) == [(:crumbs, :salt)] and first_idle_ship(game) is none
+  game.run_until(600)
+  expect hauls([:salt, :butter], game) == [(:salt, :butter)]
+  expect game.obey(:open_warehouse(:salt))
+  expect hauls([:salt, :butter], game) == [(:crumbs, :butter), (:salt, :butter)]
+}

@@ -25,7 +25,6 @@ pub spec fn Voyage.keeps_to(self, ports: Ports) -> Bool {
 }
 
 pub fn Voyage.is_home(self) -> Bool { @port == :sugar and @motion != :flying }
-pub fn Voyage.needs_route(self) -> Bool { @route.size < 2 and not @is_recalled }
 
 pub fn Voyage.head_for(edit self, dish: Dish) {
   @port = dish

@@ -48,7 +48,7 @@ test "a ship with one stop left goes there and waits" {
   voyage.follow([:soup, :salt])
   ports = in_a_row([:sugar, :salt])
   voyage.adapt_to(ports)
-  expect next_calls(edit voyage, ports, 9) == [:sugar, :salt] and voyage.needs_route()
+  expect next_calls(edit voyage, ports, 9) == [:sugar, :salt] and voyage.route == [:salt]
 }
 
 test "a docked ship is carried along with its dish" {

@@ -3,6 +3,7 @@ import ./purchase { Purchase }
 import ../helm
 import ../paint/fleet
 import ../prose
+import ../rules/trades
 import ../session
 
 pub view FleetPanel() {
@@ -39,8 +40,8 @@ view ShipCard(index: Int) {
       <button class="plain name" aria-pressed={is_selected} on.click={helm.select_ship(index)}>
         {ship.name}
       </button>
-      <small class="doing" class.warning={ship.voyage.needs_route()}>
-        {prose.doing(ship.voyage)}
+      <small class="doing" class.warning={trades.needs_route(ship, session.game)}>
+        {prose.doing(ship, session.game)}
       </small>
     </div>
     <p class="route">{ship.voyage.route.map(stop => stop.town).join(" → ")}</p>
