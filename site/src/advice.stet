@@ -106,7 +106,7 @@ fn on_empty_bowl(game: Game) -> Advice? {
   if Good.all.all(good => good.home_price < game.bowl) { return none }
   Advice {
     headline: "The Sugar Bowl is all but empty",
-    detail: "A ship with no takings buys on its credit. Bank some, or start over from How to play.",
+    detail: "Captains buy on its credit. Bank some takings, open a warehouse, or start over.",
   }
 }
 

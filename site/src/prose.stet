@@ -44,3 +44,9 @@ pub fn fate(dish: Dish) -> Text {
     "Cleared after the {dish.last.name}"
   }
 }
+
+pub fn about(dish: Dish) -> Text {
+  if dish == :sugar { return "Ships bank their takings here." }
+  sells = if dish.makes is some(good) { "Sells {good.name}. " } else { "" }
+  "{sells}Wants {listed(dish.wanted().map(good => Text(good.name)))}. {fate(dish)}."
+}

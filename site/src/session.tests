@@ -6,7 +6,7 @@ with test_tabs
 test "a reload brings the dinner back, paused" {
   tab = sit_down()
   sail(tab, "Butterwick", "Breadford")
-  expect becomes_true(20s, () => tab.is_visible("240 aboard"))
+  expect becomes_true(20s, () => tab.is_visible("240 to bank"))
   wait(1s)
   before = text_of(tab, ".now, #bowl, #aloft, .route, .contents")
   tab.reload()
@@ -27,7 +27,7 @@ test "the dinner goes on if the browser has no room to save it" {
   tab = sit_down()
   tab.set_storage_full(true)
   sail(tab, "Butterwick", "Breadford")
-  expect becomes_true(20s, () => tab.is_visible("240 aboard"))
+  expect becomes_true(20s, () => tab.is_visible("240 to bank"))
 }
 
 test "a worse dinner leaves the best score alone" {

@@ -25,7 +25,14 @@ table size_of(hull: Hull) -> F64 {
 }
 
 // Each ship is drawn a little to one side of where it is, so that none hides another in port.
-pub fn lane_of(ship: Int) -> Point { Point.polar(F64(ship) * 2.2 - 0.6, 30.0) }
+pub table lane_of(ship: Int) -> Point {
+  0    => Point(26.0, -17.0)
+  1    => Point(-30.0, 2.0)
+  2    => Point(-22.0, -30.0)
+  3    => Point(38.0, 10.0)
+  4    => Point(8.0, -42.0)
+  else => Point(0.0, 18.0)
+}
 
 pub fn paint(brush: Brush, scene: Scene, game: Game) {
   for i, ship in game.ships {

@@ -146,8 +146,10 @@ pub fn paint_remarks(brush: Brush, scene: Scene, plan: Evening) {
 
 fn paint_remark(brush: Brush, scene: Scene, diner: Diner, words: Str) {
   width = brush.width_of(words, 18.0) + 28.0
-  inset = if scene.camera.is_turned() { width * 0.7 } else { 44.0 }
-  place = diner.seat.toward(Point(diner.seat.x, table_height / 2.0), inset)
+  by_seat = diner.seat.toward(Point(diner.seat.x, table_height / 2.0), 44.0)
+
+  // A turned table has no room beside the seats, so the remark goes at its head.
+  place = if scene.camera.is_turned() { Point(44.0, table_height / 2.0) } else { by_seat }
   brush.at(scene.camera.project(place), () => {
     brush.box(-width / 2.0 - 2.0, -26.0, width + 4.0, 52.0, 18.0, arm_of(diner).sleeve)
     brush.box(-width / 2.0, -24.0, width, 48.0, 16.0, paper)

@@ -6,7 +6,7 @@ import ../rules/point { Point }
 import ../rules/port { Mood, Port }
 
 const name_size = 17.0
-const price_width = 52.0
+const price_width = 55.0
 
 table color_of(mood: Mood) -> Str {
   :glutted => alarm
@@ -14,8 +14,9 @@ table color_of(mood: Mood) -> Str {
   :eager   => "#17702f"
 }
 
-pub fn paint(brush: Brush, port: Port) {
-  if not port.dish.wanted().is_empty() { paint_wants(brush, port) }
+// A compact card leaves out the word "wants", so that the widest still fits on a phone.
+pub fn paint(brush: Brush, port: Port, is_compact: Bool) {
+  if not port.dish.wanted().is_empty() { paint_wants(brush, port, is_compact) }
   paint_name(brush, port)
 }
 
@@ -30,20 +31,21 @@ fn paint_name(brush: Brush, port: Port) {
   paint_price(brush, Point(left + 2.0, 0.0), good, port.stall(good).ask(), ink)
 }
 
-fn paint_wants(brush: Brush, port: Port) {
+fn paint_wants(brush: Brush, port: Port, is_compact: Bool) {
   goods = port.dish.wanted()
-  width = 50.0 + price_width * F64(goods.size)
+  lead = if is_compact { 3.0 } else { 46.0 }
+  width = lead + 2.0 + price_width * F64(goods.size)
   left = -width / 2.0
   brush.box(left + 1.0, 14.0, width, 28.0, 6.0, "#3a1a0830")
   brush.box(left, 12.0, width, 28.0, 6.0, paper)
-  brush.write("wants", left + 24.0, 27.0, 14.0, "#7a6654")
+  if not is_compact { brush.write("wants", left + 24.0, 27.0, 14.0, "#7a6654") }
   for i, good in goods {
-    place = Point(left + 46.0 + price_width * F64(i), 27.0)
+    place = Point(left + lead + price_width * F64(i), 27.0)
     paint_price(brush, place, good, port.stall(good).bid, color_of(port.mood_for(good)))
   }
 }
 
 fn paint_price(brush: Brush, left: Point, good: Good, price: Int, color: Str) {
   brush.at(left + Point(12.0, 0.0), () => glyphs.paint(brush, good), scale: 0.95)
-  brush.write("{price}", left.x + 36.0, left.y + 1.0, 17.0, color)
+  brush.write("{price}", left.x + 37.5, left.y + 1.0, 17.0, color)
 }

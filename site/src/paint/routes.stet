@@ -4,6 +4,7 @@ import ./fleet
 import ./food
 import ./scene { Scene }
 import ../rules/game { Game }
+import ../rules/menu { Dish }
 import ../rules/point { Point }
 
 fn path_through(points: [Point]) -> Text {
@@ -24,8 +25,12 @@ pub fn paint(brush: Brush, scene: Scene, game: Game) {
     brush.faded(opacity, () => stitch(brush, points, width, fleet.color_of(i), 0.0))
   }
 
-  points = (scene.draft else []).map(stop => scene.center_of(stop, game))
-  stitch(brush, points, 5.0, fleet.color_of(scene.selected), scene.seconds * 24.0)
+  // Before the dinner starts, a faint thread shows the route that the first mate suggests.
+  suggestion: List<Dish> = if game.tick == 0 { [:butter, :bread] } else { [] }
+  points = (scene.draft else suggestion).map(stop => scene.center_of(stop, game))
+  brush.faded(if scene.draft is none { 0.4 } else { 1.0 }, () => {
+    stitch(brush, points, 5.0, fleet.color_of(scene.selected), scene.seconds * 24.0)
+  })
 }
 
 // Numbers the draft's stops, and draws the thread that's being dragged.

@@ -65,5 +65,7 @@ fn paint_signs(brush: Brush, scene: Scene, dish: Dish, game: Game) {
     }, scale: scale)
   }
 
-  brush.at(Point(0.0, radius + 2.0), () => labels.paint(brush, game.ports[dish]), scale: scale)
+  brush.at(Point(0.0, radius + 2.0), () => {
+    labels.paint(brush, game.ports[dish], scene.camera.is_turned())
+  }, scale: scale)
 }

@@ -4,6 +4,7 @@ import ../paint/camera { Camera }
 import ../paint/cloth
 import ../paint/scene { Scene }
 import ../pointer
+import ../prose
 import ../rules/evening { table_height, table_width }
 import ../session
 
@@ -66,6 +67,8 @@ view DishButtons() {
     <button
       class="plain dish"
       aria-label={dish.town}
+      data-tip={prose.about(dish)}
+      data-tip-side="top"
       style.--x="{100.0 * place.x / table_width}%"
       style.--y="{100.0 * place.y / table_height}%"
       on.click={if event.click_count == 0 { helm.toggle_stop(dish) }}

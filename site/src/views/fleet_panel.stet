@@ -47,7 +47,7 @@ view ShipCard(index: Int) {
     <p class="route">{ship.voyage.route.map(stop => stop.town).join(" → ")}</p>
     <div class="line">
       <Contents hold={ship.hold}/>
-      <span class="strongbox">"{ship.strongbox.with_commas()} aboard"</span>
+      <span class="strongbox">"{ship.strongbox.with_commas()} to bank"</span>
     </div>
     <div class="orders">
       <button class="small" on.click={helm.plot_for(index)}>"New route"</button>

@@ -29,9 +29,9 @@ test "banked takings pay for a refit, and the ship then carries on" {
   expect tab.is_disabled("Bank") and tab.is_disabled("Refit · 800")
   sail(tab, "Butterwick", "Breadford")
   tab.click("2×")
-  expect becomes_true(20s, () => tab.is_visible("240 aboard"))
+  expect becomes_true(20s, () => tab.is_visible("240 to bank"))
   tab.click("Bank")
-  expect becomes_true(20s, () => tab.is_visible("0 aboard"))
+  expect becomes_true(20s, () => tab.is_visible("0 to bank"))
   expect text_of(tab, "#bowl") == "840"
   tab.click("Refit · 800")
   expect text_of(tab, "#bowl") == "40" and text_of(tab, ".contents") == "8 crumbs (8/16)"

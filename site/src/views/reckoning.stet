@@ -12,7 +12,8 @@ pub view Reckoning() {
     on.close={session.show_reckoning(false)}
   >
     <p class="motto">"The coffee is poured, and you retire as"</p>
-    <h2>{@earned.title}</h2>
+    // The focus starts here, so that a key pressed as the time runs out starts nothing.
+    <h2 tabindex="-1" autofocus>{@earned.title}</h2>
     <p id="score">{@score.with_commas()} <small>" grains in the Sugar Bowl"</small></p>
     <dl>
       <div><dt>"Cargo delivered"</dt><dd>{session.game.delivered().with_noun("crumb")}</dd></div>

@@ -1,5 +1,5 @@
 import test_tabs { becomes_true, wait }
-import ../playing { carry_on_until, sail, sit_down, text_of }
+import ../playing { carry_on_until, dish, sail, sit_down, text_of }
 
 with test_tabs
 
@@ -7,7 +7,7 @@ test "a whole dinner stops at each course, and scores only what reached the bowl
   set_time_limit(4m)
   tab = sit_down()
   sail(tab, "Butterwick", "Breadford")
-  expect becomes_true(20s, () => tab.is_visible("240 aboard"))
+  expect becomes_true(20s, () => tab.is_visible("240 to bank"))
   tab.click("Call all home")
   for headline in ["The fish is served", "The roast is served", "The dessert is served"] {
     carry_on_until(tab, headline)
@@ -24,8 +24,8 @@ test "a whole dinner stops at each course, and scores only what reached the bowl
   expect text_of(tab, "#next-rank") == "Another 4,092 would have made you Napkin Pedlar."
 
   tab.press("escape")
-  tab.click("New route")
-  expect not tab.is_visible("Set sail")
+  tab.click(dish("Tartmouth"))
+  expect tab.is_disabled("New route") and not tab.is_visible("Set sail")
   tab.click("See your score")
   tab.click("Another dinner")
   expect text_of(tab, ".now") == "Soup 2:00" and text_of(tab, "#bowl") == "700"

@@ -4,6 +4,7 @@ import ./log_panel { LogPanel }
 import ./menu_panel { MenuPanel }
 import ./trades_panel { TradesPanel }
 import ./warehouses_panel { WarehousesPanel }
+import ../session
 
 table Section | title: Str {
   fleet       | "Fleet"
@@ -27,13 +28,15 @@ pub view SideBar() {
       view label(item) { {item.title} }
     </tabs.Tabs>
     <tabs.Panel id="papers" class="panel">
-      match @section {
-        :fleet => <FleetPanel/>
-        :trades => <TradesPanel/>
-        :warehouses => <WarehousesPanel/>
-        :menu => <MenuPanel/>
-        :log => <LogPanel/>
-      }
+      <fieldset disabled={session.game.is_over()}>
+        match @section {
+          :fleet => <FleetPanel/>
+          :trades => <TradesPanel/>
+          :warehouses => <WarehousesPanel/>
+          :menu => <MenuPanel/>
+          :log => <LogPanel/>
+        }
+      </fieldset>
     </tabs.Panel>
   </aside>
 }
