@@ -5,6 +5,7 @@ import ./rules/clock
 import ./rules/game { Game }
 import ./rules/journal { Given, Journal }
 import ./rules/orders { Order }
+import ./sound
 
 const tick_ms = 1000.0 / F64(clock.ticks_per_second)
 
@@ -86,6 +87,7 @@ task keep_time {
 // The dinner stops for the player to think when a course is served, and shortly before the coffee.
 fn step() {
   @game.step()
+  sound.accompany(@game)
   if @game.tick % clock.ticks_per_second == 0 { save() }
   if @game.tick % clock.course_ticks == 0 or @game.tick == clock.last_call_tick {
     @is_paused = true

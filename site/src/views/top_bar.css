@@ -4,7 +4,7 @@ header {
   flex-wrap: wrap;
   align-items: center;
   justify-content: space-between;
-  gap: 0.4rem 1.5rem;
+  gap: 0.2rem 1.2rem;
 }
 
 h1 { margin: 0; color: var(--gold); font-size: 1.4rem; letter-spacing: 0 }
@@ -27,5 +27,6 @@ dd { margin: 0; font-size: 1.45rem; line-height: 1.1 }
 
 @media (max-width: 36rem) {
   header { column-gap: 0.5rem }
-  h1 { font-size: 1.15rem }
+  h1 { order: -2; font-size: 1.15rem }
+  .controls { order: -1 }
 }

@@ -1,6 +1,7 @@
 import icons { Icon }
 import ../rules/clock { Course }
 import ../session
+import ../sound
 
 pub view TopBar() {
   <header>
@@ -16,8 +17,15 @@ pub view TopBar() {
         <dd id="bowl">{session.game.bowl.with_commas()}</dd>
       </div>
     </dl>
+    <Pace/>
     <div class="controls">
-      <Pace/>
+      <button
+        class="ghost icon"
+        aria-label={if sound.is_on { "Mute" } else { "Unmute" }}
+        on.click={sound.toggle()}
+      >
+        if sound.is_on { <Icon name={icons.volume_2}/> } else { <Icon name={icons.volume_x}/> }
+      </button>
       <button class="ghost icon" aria-label="How to play" on.click={session.show_help(true)}>
         <Icon name={icons.circle_question_mark}/>
       </button>
