@@ -36,6 +36,7 @@ pub type Game {
 }
   // The sugar bowl is never cleared, so there's always somewhere to divert to.
   claim @ports.has(:sugar)
+  claim every dish, port in @ports { port.dish == dish }
   // No ship is ever docked at, bound for or routed through a port that has gone.
   claim every ship in @ships { ship.voyage.keeps_to(@ports) }
 
@@ -121,6 +122,9 @@ pub fn Game.step(edit self) {
   // Nothing that arrives after the coffee counts.
   claim if old @is_over() { identical(self, old self) }
 
+  // The score never grows unless a ship is at the sugar bowl.
+  claim @bowl <= old @bowl or @has_ship_home()
+
   if @is_over() { return }
   @tick += 1
   if @tick == @course().starts_at() { @serve(@course()) }
@@ -128,7 +132,7 @@ pub fn Game.step(edit self) {
   if not leaving.is_empty() { @clear_away(leaving) }
   @heed_diners()
   if @tick % clock.ticks_per_second == 0 { @recover_prices() }
-  for index in 0..@ships.size { @sail(index) }
+  @sail_fleet()
   if @is_over() { @pour_coffee() }
 }
 
@@ -191,6 +195,21 @@ fn Game.recover_prices(edit self) {
   }
 }
 
+spec fn Game.has_ship_home(self) -> Bool {
+  any ship in @ships { ship.voyage.is_home() }
+}
+
+fn Game.sail_fleet(edit self) {
+  claim @bowl <= old @bowl or @has_ship_home()
+
+  for index in 0..@ships.size {
+    invariant @ships.size == old @ships.size
+    invariant @bowl <= old @bowl or any i in 0..index { @ships[i].voyage.is_home() }
+
+    @sail(index)
+  }
+}
+
 fn Game.sail(edit self, index: Int) {
   edit ship = @ships[index]
   here = ship.voyage.port
@@ -204,6 +223,8 @@ fn Game.sail(edit self, index: Int) {
 }
 
 fn Game.pour_coffee(edit self) {
+  claim if old @has_ship_home() { @has_ship_home() } else { @bowl == old @bowl }
+
   for edit ship in @ships {
     if ship.voyage.is_home() { ship.sell_up(edit @ports[:sugar], edit @bowl) }
   }
