@@ -12,7 +12,7 @@
 }
 
 body {
-  background: radial-gradient(circle at 38% 45%, #33201a, #170f0c 80%) fixed;
+  background: radial-gradient(circle at 38% 45%, #33201a, #170f0c 80%) fixed #170f0c;
   font-variant-numeric: lining-nums tabular-nums;
 }
 
@@ -64,5 +64,5 @@ button:not(.primary, .danger, .plain, .link, .ghost, [role="tab"], .segmented *,
 }
 
 @media (max-width: 36rem) {
-  .game { --stage-height: 144vw }
+  .game { --stage-height: clamp(120vw, 100dvh - 16rem, 144vw) }
 }

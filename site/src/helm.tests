@@ -30,6 +30,8 @@ test "picking a stop again takes it off, and one stop isn't a route" {
   expect text_of(tab, ".stop") == "Saltcombe | Soupthampton"
   tab.click(dish("Saltcombe"))
   expect tab.is_disabled("Set sail")
+  tab.drag(dish("Breadford"), dish("Butterwick"))
+  expect tab.has_text(css("#summary"), "Hauls crumbs, butter and soup.")
 }
 
 test "the dinner waits while a route is plotted, and a canceled one is never sailed" {

@@ -1,6 +1,6 @@
 // The sentences that the page makes up from the state of the game.
 import ./rules/game { Game }
-import ./rules/menu { Dish }
+import ./rules/menu { Dish, Good }
 import ./rules/ship { Hull, Ship }
 import ./rules/trades
 
@@ -16,15 +16,17 @@ pub fn route_summary(stops: [Dish], hull: Hull, game: Game) -> Text {
     return "Pick two or more dishes, in the order that the ship should call."
   }
 
-  hauls = trades.hauls(stops, game).map(((good, stop)) => "{good.name} to {stop.town}")
-  cargo = if hauls.is_empty() {
-    "No stop wants what another sells."
-  } else {
-    "Hauls {listed(hauls)}."
-  }
-
+  cargo = cargo_summary(trades.hauls(stops, game))
   banking = if stops.has(:sugar) { ", and banks the takings" } else { "" }
   "{cargo} A lap takes {trades.lap_seconds(stops, hull, game)} s{banking}."
+}
+
+// A long route's hauls are cut down to their goods, to keep this to a line or two.
+fn cargo_summary(hauls: [(Good, Dish)]) -> Text {
+  if hauls.is_empty() { return "No stop wants what another sells." }
+  in_full = hauls.map(((good, stop)) => "{good.name} to {stop.town}")
+  goods = Good.all.filter(good => hauls.any(haul => haul.0 == good)).map(good => Text(good.name))
+  "Hauls {listed(if hauls.size <= 3 { in_full } else { goods })}."
 }
 
 pub fn doing(ship: Ship, game: Game) -> Text {

@@ -18,8 +18,16 @@ p { margin: 0.2rem 0 0; line-height: 1.25 }
 
 .stops { display: flex; flex-wrap: wrap; align-items: center; gap: 0.25rem 0.75rem }
 .stops :global(ul) { min-height: 0; gap: 0.3rem }
-.stops :global(li) { gap: 0; padding: 0 0.7rem 0 0.1rem; border: 2px solid var(--ship); border-radius: 1rem }
+.stops :global(button) { width: 1.5rem; height: 1.5rem; min-height: 0 }
+
+.stops :global(li) {
+  gap: 0;
+  padding: 0 0.6rem 0 0.1rem;
+  border: 2px solid var(--ship);
+  border-radius: 1rem;
+  font-size: 0.9rem;
+}
 
 @media (max-width: 56rem) {
-  .helm { position: sticky; bottom: 0.25rem; z-index: 1 }
+  .helm { position: sticky; top: 0.25rem; z-index: 1 }
 }

@@ -25,8 +25,13 @@ dd { margin: 0; font-size: 1.45rem; line-height: 1.1 }
 
 .controls { display: flex; align-items: center; gap: 0.2rem }
 
+@media (max-width: 72rem) {
+  header { column-gap: 0.6rem }
+  h1 { font-size: 1.15rem }
+  dd { font-size: 1.25rem }
+}
+
 @media (max-width: 36rem) {
-  header { column-gap: 0.5rem }
-  h1 { order: -2; font-size: 1.15rem }
+  h1 { order: -2 }
   .controls { order: -1 }
 }
