@@ -56,7 +56,7 @@ button:not(.primary, .danger, .plain, .link, .ghost, [role="tab"], .segmented *,
 /* On a narrow screen, the panels go under the table and the page scrolls. */
 @media (max-width: 56rem) {
   .game {
-    --stage-height: min(64vw, 90dvh);
+    --stage-height: min(64vw, 90svh);
     grid-template: "top" auto "stage" var(--stage-height) "helm" auto "side" auto / minmax(0, 1fr);
     height: auto;
     padding: 0.5rem;
@@ -64,5 +64,5 @@ button:not(.primary, .danger, .plain, .link, .ghost, [role="tab"], .segmented *,
 }
 
 @media (max-width: 36rem) {
-  .game { --stage-height: clamp(120vw, 100dvh - 16rem, 144vw) }
+  .game { --stage-height: clamp(120vw, 100svh - 16rem, 144vw) }
 }

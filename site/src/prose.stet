@@ -13,7 +13,7 @@ pub fn towns(dishes: [Dish]) -> Text { listed(dishes.map(dish => Text(dish.town)
 
 pub fn route_summary(stops: [Dish], hull: Hull, game: Game) -> Text {
   if stops.size < 2 {
-    return "Pick two or more dishes, in the order that the ship should call."
+    return "Pick two or more dishes, in the order of call. The dinner will wait."
   }
 
   cargo = cargo_summary(trades.hauls(stops, game))

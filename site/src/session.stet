@@ -30,6 +30,7 @@ pub var speed = 1
 // How much of the next tick has gone by.
 var fraction = 0.0
 
+pub live is_running = not (@is_paused or @shows_help or helm.draft is not none or @game.is_over())
 pub live time = F64(@game.tick) + @fraction
 pub live seed = @journal.seed
 pub live best_score = max(@saved_best.value, if @game.is_over() { @game.bowl } else { 0 })
@@ -70,7 +71,7 @@ pub fn play_at(chosen: Int) {
 }
 
 task keep_time {
-  run while not @is_paused and not @shows_help and helm.draft is none and not @game.is_over()
+  run while @is_running
 
   var last_frame = await Window.next_frame()
   loop {

@@ -14,7 +14,7 @@ table color_of(mood: Mood) -> Str {
   :eager   => "#17702f"
 }
 
-// A compact card leaves out the word "wants", so that the widest still fits on a phone.
+// A compact card leaves out the word "wants", so that enlarged cards don't run into each other.
 pub fn paint(brush: Brush, port: Port, is_compact: Bool) {
   if not port.dish.wanted().is_empty() { paint_wants(brush, port, is_compact) }
   paint_name(brush, port)

@@ -18,6 +18,7 @@ pub data Scene {
   camera: Camera,
   time: F64,
   seconds: F64,
+  is_running: Bool,
   selected: Int,
   draft: List<Dish>?,
   pointer: Point?,
@@ -45,7 +46,9 @@ pub fn paint(brush: Brush, scene: Scene, game: Game) {
   }
 
   fleet.paint(brush, scene, game)
-  fleet.paint_receipts(brush, scene, game)
+
+  // A receipt would hang over the prices for as long as the dinner was paused.
+  if scene.is_running { fleet.paint_receipts(brush, scene, game) }
   giants.paint_remarks(brush, scene, game.evening)
 }
 
@@ -66,6 +69,6 @@ fn paint_signs(brush: Brush, scene: Scene, dish: Dish, game: Game) {
   }
 
   brush.at(Point(0.0, radius + 2.0), () => {
-    labels.paint(brush, game.ports[dish], scene.camera.is_turned())
+    labels.paint(brush, game.ports[dish], scale > 1.1)
   }, scale: scale)
 }

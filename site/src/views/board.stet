@@ -30,6 +30,7 @@ fn scene_for(camera: Camera, seconds: F64) -> Scene {
     camera,
     seconds,
     time: session.time,
+    is_running: session.is_running,
     selected: helm.ship,
     draft: helm.draft,
     pointer: pointer.place,

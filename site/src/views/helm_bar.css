@@ -18,7 +18,7 @@ p { margin: 0.2rem 0 0; line-height: 1.25 }
 
 .stops { display: flex; flex-wrap: wrap; align-items: center; gap: 0.25rem 0.75rem }
 .stops :global(ul) { min-height: 0; gap: 0.3rem }
-.stops :global(button) { width: 1.5rem; height: 1.5rem; min-height: 0 }
+.stops :global(button) { margin-block: -0.2rem }
 
 .stops :global(li) {
   gap: 0;
