@@ -67,3 +67,16 @@ test "a finger plots a route on a phone" {
   tab.finger_up()
   expect text_of(tab, ".stop") == "Saltcombe | Soupthampton" and tab.is_visible("Set sail")
 }
+
+test "a route is stitched between its own stops, in its ship's color" {
+  tab = sit_down()
+  tab.click("Buy a ship · 500")
+  sail(tab, "Saltcombe", "Soupthampton")
+  wait(250ms)
+
+  // The two stand in the same row, and the second ship is blue, with its lane 1.5 pixels lower.
+  (x, y) = center_of(tab, "Soupthampton")
+  colors = List.filled_by(14, i => color_at(tab, (x + 150.0 + F64(i), y + 1.5)))
+  expect colors.any(color => color.a > 150 and color.b > 150 and color.r < 60)
+  expect color_at(tab, (x + 150.0, y + 12.0)).a == 0
+}

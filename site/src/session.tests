@@ -39,3 +39,15 @@ test "a worse dinner leaves the best score alone" {
   expect text_of(tab, "#score") == "700 grains in the Sugar Bowl"
   expect text_of(tab, "dialog dd").ends_with("| 5,000")
 }
+
+test "two tabs each play their own dinner, and the one that saved last is kept whole" {
+  (first, second) = (sit_down(), sit_down())
+  first.click("Buy a ship · 500")
+  sail(first, "Saltcombe", "Soupthampton")
+  sail(second, "Butterwick", "Breadford")
+  wait(2s)
+  first.close()
+  wait(2s)
+  second.reload()
+  expect text_of(second, ".name, .route") == "Peppercorn | Butterwick → Breadford"
+}

@@ -14,6 +14,17 @@ table color_of(mood: Mood) -> Str {
   :eager   => "#17702f"
 }
 
+data Price { good: Good, grains: Int, mood: Mood = :steady }
+
+fn selling_price(port: Port) -> Price? {
+  port.dish.makes.map(good => Price { good, grains: port.stall(good).ask() })
+}
+
+fn buying_prices(port: Port) -> List<Price> {
+  port.dish.wanted()
+    .map(good => Price { good, grains: port.stall(good).bid, mood: port.mood_for(good) })
+}
+
 // A compact card leaves out the word "wants", so that enlarged cards don't run into each other.
 pub fn paint(brush: Brush, port: Port, is_compact: Bool) {
   if not port.dish.wanted().is_empty() { paint_wants(brush, port, is_compact) }
@@ -25,27 +36,27 @@ fn paint_name(brush: Brush, port: Port) {
   width = name_width + (if port.dish.makes is none { 0.0 } else { price_width })
   brush.box(-width / 2.0, -13.0, width, 26.0, 13.0, ink)
   brush.write(port.dish.town, (name_width - width) / 2.0, 1.0, name_size, paper)
-  good = port.dish.makes else return
+  price = selling_price(port) else return
   left = width / 2.0 - price_width - 2.0
   brush.box(left, -11.0, price_width, 22.0, 11.0, "#ecd9ae")
-  paint_price(brush, Point(left + 2.0, 0.0), good, port.stall(good).ask(), ink)
+  paint_price(brush, Point(left + 2.0, 0.0), price)
 }
 
 fn paint_wants(brush: Brush, port: Port, is_compact: Bool) {
-  goods = port.dish.wanted()
+  prices = buying_prices(port)
   lead = if is_compact { 3.0 } else { 46.0 }
-  width = lead + 2.0 + price_width * F64(goods.size)
+  width = lead + 2.0 + price_width * F64(prices.size)
   left = -width / 2.0
   brush.box(left + 1.0, 14.0, width, 28.0, 6.0, "#3a1a0830")
   brush.box(left, 12.0, width, 28.0, 6.0, paper)
   if not is_compact { brush.write("wants", left + 24.0, 27.0, 14.0, "#7a6654") }
-  for i, good in goods {
+  for i, price in prices {
     place = Point(left + lead + price_width * F64(i), 27.0)
-    paint_price(brush, place, good, port.stall(good).bid, color_of(port.mood_for(good)))
+    paint_price(brush, place, price)
   }
 }
 
-fn paint_price(brush: Brush, left: Point, good: Good, price: Int, color: Str) {
-  brush.at(left + Point(12.0, 0.0), () => glyphs.paint(brush, good), scale: 0.95)
-  brush.write("{price}", left.x + 37.5, left.y + 1.0, 17.0, color)
+fn paint_price(brush: Brush, left: Point, price: Price) {
+  brush.at(left + Point(12.0, 0.0), () => glyphs.paint(brush, price.good), scale: 0.95)
+  brush.write("{price.grains}", left.x + 37.5, left.y + 1.0, 17.0, color_of(price.mood))
 }
