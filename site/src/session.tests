@@ -51,3 +51,18 @@ test "two tabs each play their own dinner, and the one that saved last is kept w
   second.reload()
   expect text_of(second, ".name, .route") == "Peppercorn | Butterwick → Breadford"
 }
+
+test "a new course selects a ship that it has left idle" {
+  orders: List<Order> = [:buy_ship, :set_route(0, [:butter, :bread]), :set_route(1, [:salt, :soup])]
+  tab = resume(Journal {
+    seed: 1,
+    tick: 1195,
+    orders: orders.map(order => Given { tick: 0, order }),
+  })
+
+  tab.click("Carry on")
+  wait(2s)
+  expect text_of(tab, ".now, .selected .name") == "Fish 2:00 | Caraway"
+  tab.click("Route Caraway")
+  expect tab.is_visible("Route for Caraway")
+}

@@ -56,3 +56,14 @@ test "a docked ship is carried along with its dish" {
   expect not voyage.advance(Point(50.0, 70.0), 1.0)
   expect voyage.place == Point(50.0, 70.0)
 }
+
+test "striking off a stop that's behind a ship doesn't make it skip the next" {
+  var ports = in_a_row([:sugar, :soup, :bread, :salt, :butter])
+  var voyage = Voyage(Point {})
+  voyage.follow([:soup, :bread, :salt, :butter])
+  expect next_calls(edit voyage, ports, 2) == [:soup, :bread]
+  voyage.head_for(:sugar)
+  _ = ports.swap_remove(:soup)
+  voyage.adapt_to(ports)
+  expect next_calls(edit voyage, ports, 2) == [:sugar, :salt]
+}

@@ -1,5 +1,6 @@
 import test_tabs { becomes_true, wait }
-import ../playing { carry_on_until, dish, sail, sit_down, text_of }
+import ../playing { carry_on_until, dish, resume, sail, sit_down, text_of }
+import ../rules/journal { Given, Journal }
 
 with test_tabs
 
@@ -29,4 +30,29 @@ test "a whole dinner stops at each course, and scores only what reached the bowl
   tab.click("See your score")
   tab.click("Another dinner")
   expect text_of(tab, ".now") == "Soup 2:00" and text_of(tab, "#bowl") == "700"
+}
+
+// The ship has traded all through the dessert without banking.
+fn unbanked_at(tick: Int) -> Journal {
+  Journal { seed: 1, tick, orders: [Given { tick: 3600, order: :set_route(0, [:cream, :tart]) }] }
+}
+
+test "takings count if the ships are brought in at the last call" {
+  tab = resume(unbanked_at(4550))
+  tab.click("Bring them in")
+  tab.click("4×")
+  wait(7s)
+  expect text_of(tab, "dialog h2") == "Napkin Pedlar" and text_of(tab, "#aloft") == "0"
+}
+
+test "takings that are brought in too late are listed, and don't count" {
+  tab = resume(unbanked_at(4799))
+  aloft = text_of(tab, "#aloft")
+  tab.click("Bring them in")
+  tab.click("Carry on")
+  wait(1s)
+
+  // The bowl paid 21 to 28 a crumb for the first load of cream, and never got it back.
+  expect text_of(tab, "#score") == "504 grains in the Sugar Bowl"
+  expect aloft != "0" and text_of(tab, "dialog div:nth-child(3) > dd") == aloft
 }
