@@ -203,7 +203,6 @@ fn Game.sail_fleet(edit self) {
   claim @bowl <= old @bowl or @has_ship_home()
 
   for index in 0..@ships.size {
-    invariant @ships.size == old @ships.size
     invariant @bowl <= old @bowl or any i in 0..index { @ships[i].voyage.is_home() }
 
     @sail(index)

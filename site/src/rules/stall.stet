@@ -65,7 +65,6 @@ pub fn cash_after(deals: [Deal], edit stall: Stall, edit hold: Hold, start: Int)
 
   var cash = start
   for deal in deals {
-    invariant stall.good == old stall.good
     invariant stall.bid - hold.count(stall.good) == old stall.bid - old hold.count(stall.good)
     invariant 2 * cash + twice_the_climb(stall.bid) == 2 * start + twice_the_climb(old stall.bid)
 
