@@ -34,6 +34,13 @@ test "picking a stop again takes it off, and one stop isn't a route" {
   expect tab.has_text(css("#summary"), "Hauls crumbs, butter and soup.")
 }
 
+test "the summary doesn't promise salt that the ship never has room for" {
+  tab = sit_down()
+  for town in ["Breadford", "Butterwick", "Saltcombe"] { tab.click(dish(town)) }
+  expect text_of(tab, "#summary")
+    == "Hauls crumbs to Butterwick and butter to Breadford. Leaves salt behind. A lap takes 24 s."
+}
+
 test "the dinner waits while a route is plotted, and a canceled one is never sailed" {
   tab = sit_down()
   tab.drag(dish("Butterwick"), dish("Breadford"))
