@@ -1,7 +1,7 @@
 // The sentences that the page makes up from the state of the game.
 import ./rules/game { Game }
 import ./rules/menu { Dish, Good }
-import ./rules/ship { Hull, Ship }
+import ./rules/ship { Ship }
 import ./rules/trades
 
 pub fn listed(names: [Text]) -> Text {
@@ -11,14 +11,14 @@ pub fn listed(names: [Text]) -> Text {
 
 pub fn towns(dishes: [Dish]) -> Text { listed(dishes.map(dish => Text(dish.town))) }
 
-pub fn route_summary(stops: [Dish], hull: Hull, game: Game) -> Text {
+pub fn route_summary(stops: [Dish], ship: Ship, game: Game) -> Text {
   if stops.size < 2 {
     return "Pick two or more dishes, in the order of call. The dinner will wait."
   }
 
   cargo = cargo_summary(trades.hauls(stops, game))
   banking = if stops.has(:sugar) { ", and banks the takings" } else { "" }
-  "{cargo} A lap takes {trades.lap_seconds(stops, hull, game)} s{banking}."
+  "{cargo} A lap takes {trades.lap_seconds(stops, ship.hull, game)} s{banking}."
 }
 
 // A long route's hauls are cut down to their goods, to keep this to a line or two.

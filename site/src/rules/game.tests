@@ -4,6 +4,30 @@ fn sailing(route: [Dish]) -> Game {
   game
 }
 
+// Sails three laps in the real game, with the diners and the other ships taken away. Returns the
+// port of each call, as it was before and after. This is the model for a route's summary.
+pub fn calls_in_three_laps(route: [Dish], ship: Ship, dinner: Game) -> List<(Port, Port)> {
+  evening = Evening { first_places: Map.of(dinner.dishes(), it => (it, dinner.ports[it].place)) }
+  var sailor = ship
+  sailor.voyage = voyage.Voyage(dinner.ports[route[0]].place)
+  sailor.voyage.follow(route)
+  var game = Game { ..dinner, evening, ships: [sailor], bowl: 10_000_000 }
+  game.sail_fleet()
+  var calls: List<(Port, Port)> = [(dinner.ports[route[0]], game.ports[route[0]])]
+  while calls.count(call => call.0.dish == route[0]) < 4 {
+    // The clock is put back by whole seconds, so the waiter never comes.
+    game.tick %= clock.ticks_per_second
+    var unvisited = Game { ..game, ships: [] }
+    game.step()
+    if game.ships[0].voyage.motion != :docked(voyage.docking_ticks) { continue }
+    unvisited.step()
+    here = game.ships[0].voyage.port
+    calls.push((unvisited.ports[here], game.ports[here]))
+  }
+
+  calls
+}
+
 test "each course has just the ports that the menu promised" (course: Course) {
   var game = Game(1)
   game.run_until(course.starts_at())

@@ -1,0 +1,84 @@
+import random
+import ./rules/clock
+import ./rules/game { calls_in_three_laps }
+import ./rules/orders { Order }
+import ./rules/port { Port }
+
+fn any_of<T: Copy>(items: [T], edit rng: random.Rng) -> T { items[rng.below(items.size)] }
+
+fn any_route(game: Game, edit rng: random.Rng) -> List<Dish> {
+  rng.sample(game.dishes(), 2 + rng.below(game.dishes().size - 1))
+}
+
+fn any_order(game: Game, edit rng: random.Rng) -> Order {
+  (ship, dish) = (rng.below(game.ships.size), any_of(game.dishes(), edit rng))
+  match rng.below(10) {
+    0 => :buy_ship
+    1 => :refit(ship)
+    2 => :bank(ship)
+    3 => :build_warehouse(dish)
+    4 | 5 => :stockpile(dish, any_of(game.goods_on_hand(), edit rng))
+    6 | 7 => :open_warehouse(dish)
+    else => :set_route(ship, any_route(game, edit rng))
+  }
+}
+
+fn is_delivered(good: Good, before: Port, after: Port) -> Bool {
+  is_sold = after.stall(good).bid < before.stall(good).bid
+  (is_sold and after.dish.is_buyer_of(good)) or after.stored(good) > before.stored(good)
+}
+
+fn is_offered(good: Good, port: Port) -> Bool {
+  port.dish.makes == good
+    or (port.warehouse is some(it) and it.stockpiling is none and it.stock.count(good) > 0)
+}
+
+fn is_sought(good: Good, port: Port) -> Bool {
+  port.dish.wanted().has(good)
+    or (port.warehouse is some(it) and it.stockpiling == good and it.stock.room() > 0)
+}
+
+// What a summary lists between two phrases, in alphabetical order.
+fn named_in(summary: Str, opening: Str, closing: Str) -> List<Text> {
+  rest = summary.cut_text(opening).1 else return []
+  names = rest.cut_text(closing).0.replace(" and ", ", ")
+  names.split_text(", ").map(name => Text(name)).sorted()
+}
+
+fn expect_true_summary(route: [Dish], ship: Ship, game: Game) {
+  calls = calls_in_three_laps(route, ship, game)
+  ports = route.map(stop => game.ports[stop])
+  var hauls = List<Text>(), hauled = List<Text>(), left = List<Text>()
+  for good in Good.all {
+    deliveries = calls.filter(((before, after)) => is_delivered(good, before, after))
+    for stop in Set.of(deliveries.map(call => call.0.dish)) {
+      hauls.push("{good.name} to {stop.town}")
+    }
+
+    if not deliveries.is_empty() {
+      hauled.push(good.name)
+    } else if ports.any(it => is_offered(good, it)) and ports.any(it => is_sought(good, it)) {
+      left.push(good.name)
+    }
+  }
+
+  summary = route_summary(route, ship, game)
+  expect named_in(summary, "Hauls ", ".") == (if hauls.size > 3 { hauled } else { hauls }).sorted()
+  expect named_in(summary, "Leaves ", " behind.") == left.sorted()
+  expect summary.contains("No stop wants") == (hauls.is_empty() and left.is_empty())
+}
+
+test "all through a dinner, a summary names just what the ship then delivers" (seed: Int) {
+  var game = Game(seed), rng = random.new(seed)
+
+  // This route pays for the orders that follow.
+  expect game.obey(:set_route(0, [:salt, :soup, :bread, :sugar]))
+  while not game.is_over() {
+    route = any_route(game, edit rng)
+    expect_true_summary(route, any_of(game.ships, edit rng), game)
+    for _ in 0..12 {
+      game.run_until(game.tick + rng.below(4 * clock.ticks_per_second))
+      if game.tick > 600 { _ = game.obey(any_order(game, edit rng)) }
+    }
+  }
+}
