@@ -13,3 +13,29 @@ test "a saved dinner is restored exactly" (seed: Int, plan: List<(u8, Order)>) {
 test "any journal at all can be replayed" (journal: Journal) {
   expect 0 <= journal.replay().tick <= 4800
 }
+
+// A save holds only orders, so a change to these figures would change players' saved dinners.
+test "a dinner that was saved by an earlier version plays out the same" {
+  plan: List<(Int, Order)> = [
+    (0, :set_route(0, [:salt, :soup, :bread, :sugar])),
+    (700, :buy_ship),
+    (700, :build_warehouse(:bread)),
+    (700, :stockpile(:bread, :soup)),
+    (700, :set_route(1, [:soup, :bread])),
+    (1200, :set_route(0, [:lemons, :fish, :salad, :sugar])),
+    (1200, :set_route(1, [:bread, :butter, :salt])),
+    (2400, :refit(1)),
+    (2400, :open_warehouse(:bread)),
+    (2400, :set_route(1, [:bread, :roast, :potatoes, :sugar])),
+    (3000, :build_warehouse(:berries)),
+    (3000, :stockpile(:berries, :berries)),
+    (3000, :set_route(0, [:berries, :roast])),
+    (3600, :open_warehouse(:berries)),
+    (3600, :set_route(0, [:berries, :cream, :tart])),
+    (4600, :recall),
+  ]
+  orders = plan.map(((tick, order)) => Given { tick, order })
+  game = Journal { seed: 1, tick: 4800, orders }.replay()
+  expect (game.bowl, game.delivered(), game.lost(), game.ships.map(ship => ship.profit))
+    == (16_058, 404, 0, [9798, 7660])
+}
