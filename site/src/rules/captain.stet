@@ -29,60 +29,103 @@ fn Outlook.demand_above(self, good: Good, price: Int) -> Int {
   to_sell + to_store
 }
 
-pub fn trade(edit port: Port, edit hold: Hold, edit cash: Int, outlook: Outlook) {
-  if port.warehouse?.stockpiling is some(good) { stockpile(good, edit port, edit hold, edit cash) }
-  for good in hold.goods() { sell(good, edit port, edit hold, edit cash, outlook) }
-  draw_on_warehouse(edit port, edit hold, edit cash, outlook)
-  if port.dish.makes is some(good) { buy(edit port.stall(good), edit hold, edit cash, outlook) }
+// What became of a crumb. A delivery is a sale to a port that wants it, or a move into a warehouse.
+// Selling off a leftover isn't one, and goes unreported.
+pub type Move = loaded(Good) | delivered_from_hold(Good) | delivered_from_warehouse(Good)
+pub type Moves = List<Move>
+
+// Returns the moves in the order that they were made.
+pub fn trade(
+  edit port: Port,
+  edit hold: Hold,
+  edit cash: Int,
+  outlook: Outlook,
+) -> ignorable Moves {
+  var moves: Moves = []
+  if port.warehouse?.stockpiling is some(good) {
+    moves += stockpile(good, edit port, edit hold, edit cash)
+  }
+
+  for good in hold.goods() {
+    moves += sell(good, edit port, edit hold, edit cash, outlook)
+  }
+
+  moves += draw_on_warehouse(edit port, edit hold, edit cash, outlook)
+  if port.dish.makes is some(good) {
+    moves += buy(edit port.stall(good), edit hold, edit cash, outlook)
+  }
+
+  moves
 }
 
 // Stores what's aboard, and then buys one more load for the store if the good is made here.
-fn stockpile(good: Good, edit port: Port, edit hold: Hold, edit cash: Int) {
-  var warehouse = port.warehouse.take() else return
-  while hold.transfer(good, edit warehouse.stock) {}
+fn stockpile(good: Good, edit port: Port, edit hold: Hold, edit cash: Int) -> Moves {
+  var warehouse = port.warehouse.take() else return []
+  var moves: Moves = []
+  while hold.transfer(good, edit warehouse.stock) { moves.push(:delivered_from_hold(good)) }
   if port.dish.makes == good {
     var outlook = Outlook {}
     outlook.stockpile_room[good] = warehouse.stock.room()
-    buy(edit port.stall(good), edit hold, edit cash, outlook)
-    while hold.transfer(good, edit warehouse.stock) {}
+    moves += buy(edit port.stall(good), edit hold, edit cash, outlook)
+    while hold.transfer(good, edit warehouse.stock) { moves.push(:delivered_from_hold(good)) }
   }
 
   port.warehouse = warehouse
+  moves
 }
 
 // Sells every crumb that wouldn't fetch more at a later stop. So cargo that no stop wants is sold
 // off to free the hold, except by a ship that's waiting for a new route.
-fn sell(good: Good, edit port: Port, edit hold: Hold, edit cash: Int, outlook: Outlook) {
+fn sell(good: Good, edit port: Port, edit hold: Hold, edit cash: Int, outlook: Outlook) -> Moves {
   is_wanted = port.dish.is_buyer_of(good)
-  if not is_wanted and (not outlook.sells_leftovers or outlook.demand_above(good, 0) > 0) { return }
-  while hold.count(good) > outlook.demand_above(good, port.stall(good).bid) {
-    if not port.stall(good).sell(edit hold, edit cash) { return }
-    if is_wanted { port.delivered += 1 }
+  if not is_wanted and (not outlook.sells_leftovers or outlook.demand_above(good, 0) > 0) {
+    return []
   }
+
+  var moves: Moves = []
+  while hold.count(good) > outlook.demand_above(good, port.stall(good).bid) {
+    if not port.stall(good).sell(edit hold, edit cash) { break }
+    if not is_wanted { continue }
+    port.delivered += 1
+    moves.push(:delivered_from_hold(good))
+  }
+
+  moves
 }
 
 // The crew carries up to a shipload of each good from an open warehouse to this port's own market,
 // and then loads what the other stops want.
-fn draw_on_warehouse(edit port: Port, edit hold: Hold, edit cash: Int, outlook: Outlook) {
-  if port.warehouse?.stockpiling is not none { return }
-  var warehouse = port.warehouse.take() else return
+fn draw_on_warehouse(edit port: Port, edit hold: Hold, edit cash: Int, outlook: Outlook) -> Moves {
+  if port.warehouse?.stockpiling is not none { return [] }
+  var warehouse = port.warehouse.take() else return []
+  var moves: Moves = []
   for good in port.dish.wanted() {
     for _ in 0..min(hold.capacity, port.stall(good).bid - good.home_price) {
-      if port.stall(good).sell(edit warehouse.stock, edit cash) { port.delivered += 1 }
+      if port.stall(good).sell(edit warehouse.stock, edit cash) {
+        port.delivered += 1
+        moves.push(:delivered_from_warehouse(good))
+      }
     }
   }
 
   for good in warehouse.stock.goods() {
     demand = outlook.demand_above(good, good.home_price)
-    while hold.count(good) < demand and warehouse.stock.transfer(good, edit hold) {}
+    while hold.count(good) < demand and warehouse.stock.transfer(good, edit hold) {
+      moves.push(:loaded(good))
+    }
   }
 
   port.warehouse = warehouse
+  moves
 }
 
 // Buys for as long as the next crumb would still be worth more than it costs.
-fn buy(edit stall: Stall, edit hold: Hold, edit cash: Int, outlook: Outlook) {
+fn buy(edit stall: Stall, edit hold: Hold, edit cash: Int, outlook: Outlook) -> Moves {
+  var moves: Moves = []
   while hold.count(stall.good) < outlook.demand_above(stall.good, stall.ask()) {
-    if not stall.buy(edit hold, edit cash) { return }
+    if not stall.buy(edit hold, edit cash) { break }
+    moves.push(:loaded(stall.good))
   }
+
+  moves
 }

@@ -6,7 +6,7 @@ data Visit { port: Port, hold: Hold = Hold(10), cash: Int = 1000 }
 
 fn visit_to(dish: Dish) -> Visit { Visit { port: Port(dish, Point {}) } }
 
-fn Visit.trade_before(edit self, stops: [Dish]) {
+fn Visit.trade_before(edit self, stops: [Dish]) -> ignorable Moves {
   var outlook = Outlook { sells_leftovers: not stops.is_empty() }
   for dish in stops { outlook.add(Port(dish, Point {})) }
   trade(edit @port, edit @hold, edit @cash, outlook)
@@ -103,4 +103,21 @@ test "an open warehouse supplies its own port and the route" {
   visit.trade_before([:roast])
   expect visit.cash == 1000 + 335 and visit.hold.count(:soup) == 10
   expect visit.port.warehouse?.stock.count(:soup) == 5
+}
+
+test "a captain reports each crumb that's loaded or delivered, but none that's sold off" {
+  var visit = Visit { ..visit_to(:bread), hold: filled(2, :butter, 1) }
+  expect visit.hold.load(:roe)
+  visit.port.warehouse = Warehouse { stock: filled(120, :soup, 3) }
+  expect visit.trade_before([:salt, :butter]) == [
+    :delivered_from_hold(:butter), :delivered_from_warehouse(:soup),
+    :delivered_from_warehouse(:soup), :loaded(:soup), :loaded(:crumbs),
+  ]
+}
+
+test "a captain reports what goes into a stockpile" {
+  var visit = Visit { ..visit_to(:bread), hold: filled(1, :crumbs, 1) }
+  visit.port.warehouse = Warehouse { stockpiling: :crumbs }
+  expect visit.trade_before([:sugar])
+    == [:delivered_from_hold(:crumbs), :loaded(:crumbs), :delivered_from_hold(:crumbs)]
 }
