@@ -31,7 +31,8 @@ test "picking a stop again takes it off, and one stop isn't a route" {
   tab.click(dish("Saltcombe"))
   expect tab.is_disabled("Set sail")
   tab.drag(dish("Breadford"), dish("Butterwick"))
-  expect tab.has_text(css("#summary"), "Hauls crumbs, butter and soup.")
+  expect text_of(tab, "#summary")
+    == "Hauls soup to Breadford and crumbs to Soupthampton. Leaves butter behind. A lap takes 25 s."
 }
 
 test "the summary doesn't promise salt that the ship never has room for" {

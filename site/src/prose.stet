@@ -1,4 +1,5 @@
 // The sentences that the page makes up from the state of the game.
+import ./rules/forecast { Forecast }
 import ./rules/game { Game }
 import ./rules/menu { Dish, Good }
 import ./rules/ship { Ship }
@@ -16,14 +17,23 @@ pub fn route_summary(stops: [Dish], ship: Ship, game: Game) -> Text {
     return "Pick two or more dishes, in the order of call. The dinner will wait."
   }
 
-  cargo = cargo_summary(trades.hauls(stops, game))
+  cargo = cargo_summary(Forecast(stops, ship, game))
   banking = if stops.has(:sugar) { ", and banks the takings" } else { "" }
   "{cargo} A lap takes {trades.lap_seconds(stops, ship.hull, game)} s{banking}."
 }
 
+fn cargo_summary(cargo: Forecast) -> Text {
+  var sentences = List<Text>()
+  if not cargo.hauls.is_empty() { sentences.push(hauls_summary(cargo.hauls)) }
+  if not cargo.left_behind.is_empty() {
+    sentences.push("Leaves {listed(cargo.left_behind.map(good => Text(good.name)))} behind.")
+  }
+
+  if sentences.is_empty() { "No stop wants what another sells." } else { sentences.join(" ") }
+}
+
 // A long route's hauls are cut down to their goods, to keep this to a line or two.
-fn cargo_summary(hauls: [(Good, Dish)]) -> Text {
-  if hauls.is_empty() { return "No stop wants what another sells." }
+fn hauls_summary(hauls: [(Good, Dish)]) -> Text {
   in_full = hauls.map(((good, stop)) => "{good.name} to {stop.town}")
   goods = Good.all.filter(good => hauls.any(haul => haul.0 == good)).map(good => Text(good.name))
   "Hauls {listed(if hauls.size <= 3 { in_full } else { goods })}."

@@ -1,9 +1,10 @@
 // How a captain trades in port. This only decides what to try. Stalls and holds carry it out a
 // crumb at a time, so no decision here can break their rules.
 import ./hold { Hold }
-import ./menu { Good }
+import ./menu { Dish, Good }
 import ./port { Port }
 import ./stall { Stall }
+import ./voyage { Ports }
 
 // The most that a captain pays for a crumb that's only going into a warehouse.
 pub const stockpile_limit = 40
@@ -15,7 +16,16 @@ pub data Outlook {
   stockpile_room: Map<Good, Int> = Map(),
 }
 
-pub fn Outlook.add(edit self, port: Port) {
+pub fn Outlook.along(route: [Dish], here: Dish, ports: Ports) -> Outlook {
+  var outlook = Outlook { sells_leftovers: route.size >= 2 }
+  for stop in route {
+    if stop != here { outlook.add(ports[stop]) }
+  }
+
+  outlook
+}
+
+fn Outlook.add(edit self, port: Port) {
   for good in port.dish.wanted() { @buyers.push(port.stall(good)) }
   if port.warehouse is some(warehouse) and warehouse.stockpiling is some(good) {
     @stockpile_room.get_or_insert(good, 0) += warehouse.stock.room()

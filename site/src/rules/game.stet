@@ -213,11 +213,7 @@ fn Game.sail(edit self, index: Int) {
   edit ship = @ships[index]
   here = ship.voyage.port
   if not ship.voyage.advance(@ports[here].place, ship.hull.speed) { return }
-  var outlook = Outlook { sells_leftovers: ship.voyage.route.size >= 2 }
-  for stop in ship.voyage.route {
-    if stop != here { outlook.add(@ports[stop]) }
-  }
-
+  outlook = Outlook.along(ship.voyage.route, here, @ports)
   ship.call_at(edit @ports[here], edit @bowl, outlook, @tick)
 }
 

@@ -23,8 +23,9 @@ pub fn among(dishes: [Dish], game: Game) -> List<Trade> {
   found
 }
 
-// What a ship on this route would deliver, and where. Unlike `among`, this counts warehouses.
-pub fn hauls(route: [Dish], game: Game) -> List<(Good, Dish)> {
+// Each good that this route offers, with each stop that has a use for it. Unlike `among`, this
+// counts warehouses. A ship may never make some of these hauls, and a Forecast says which it would.
+pub fn possible_hauls(route: [Dish], game: Game) -> List<(Good, Dish)> {
   goods = route.flat_map(stop => game.ports[stop].supplies())
   var found = List<(Good, Dish)>()
   for good in Set.of(goods) {
@@ -38,7 +39,7 @@ pub fn needs_route(ship: Ship, game: Game) -> Bool {
   route = ship.voyage.route
   if ship.voyage.is_recalled { return false }
   can_deliver = ship.hold.goods().any(good => route.any(it => game.ports[it].has_use_for(good)))
-  route.size < 2 or (hauls(route, game).is_empty() and not can_deliver)
+  route.size < 2 or (possible_hauls(route, game).is_empty() and not can_deliver)
 }
 
 pub fn first_idle_ship(game: Game) -> Int? {

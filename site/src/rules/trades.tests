@@ -32,9 +32,10 @@ test "a route is worth sailing while it has a stockpile to fill or a warehouse t
   var game = Game(1)
   expect game.obey(:set_route(0, [:bread, :salt])) and first_idle_ship(game) == 0
   expect game.obey(:build_warehouse(:salt)) and game.obey(:stockpile(:salt, :crumbs))
-  expect hauls([:bread, :salt], game) == [(:crumbs, :salt)] and first_idle_ship(game) is none
+  expect possible_hauls([:bread, :salt], game) == [(:crumbs, :salt)]
+    and first_idle_ship(game) is none
   game.run_until(600)
-  expect hauls([:salt, :butter], game) == [(:salt, :butter)]
+  expect possible_hauls([:salt, :butter], game) == [(:salt, :butter)]
   expect game.obey(:open_warehouse(:salt))
-  expect hauls([:salt, :butter], game) == [(:crumbs, :butter), (:salt, :butter)]
+  expect possible_hauls([:salt, :butter], game) == [(:crumbs, :butter), (:salt, :butter)]
 }
