@@ -1,4 +1,4 @@
-import test_tabs { css, wait }
+import test_tabs { css, in_row, wait }
 import ./playing { center_of, color_at, dish, sail, sit_down, text_of }
 
 with test_tabs
@@ -40,6 +40,23 @@ test "the summary doesn't promise salt that the ship never has room for" {
   for town in ["Breadford", "Butterwick", "Saltcombe"] { tab.click(dish(town)) }
   expect text_of(tab, "#summary")
     == "Hauls crumbs to Butterwick and butter to Breadford. Leaves salt behind. A lap takes 24 s."
+}
+
+test "plotting a route to a stockpile changes nothing in the dinner" {
+  tab = sit_down()
+  tab.click("Warehouses")
+  tab.click(in_row("Butterwick", "Build · 400"))
+  tab.type("Warehouse at Butterwick", "Stockpile soup")
+  saved = tab.stored(:local, "dinner")
+  tab.drag(dish("Soupthampton"), dish("Butterwick"))
+  expect text_of(tab, "#summary").starts_with("Hauls soup to Butterwick. A lap")
+  tab.click("Cancel")
+  expect text_of(tab, "#bowl, .contents") == "300 | Empty, holds 120"
+  expect tab.stored(:local, "dinner") == saved
+
+  // Soup still costs 10, and Breadford pays 38.
+  tab.click("Trades")
+  expect text_of(tab, ".trades tbody tr > *").contains("soup to Breadford | 28 |")
 }
 
 test "the dinner waits while a route is plotted, and a canceled one is never sailed" {

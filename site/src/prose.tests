@@ -3,6 +3,61 @@ import ./rules/clock
 import ./rules/game { calls_in_three_laps }
 import ./rules/orders { Order }
 import ./rules/port { Port }
+import ./rules/ship { Hull, laden }
+
+fn opening_summary(route: [Dish], hull: Hull = :skiff, cargo: [(Good, Int)] = []) -> Text {
+  route_summary(route, laden(hull, cargo), Game(1))
+}
+
+test "a skiff leaves behind what it has no room for, and a galleon takes it" {
+  expect opening_summary([:bread, :butter, :salt, :soup])
+    == "Hauls crumbs to Soupthampton and soup to Breadford. "
+      + "Leaves butter and salt behind. A lap takes 34 s."
+  expect opening_summary([:bread, :butter, :salt], hull: :galleon)
+    .starts_with("Hauls crumbs to Butterwick, butter to Breadford and salt to Butterwick. A lap")
+}
+
+test "a haul on the first lap counts, unless cargo that's already aboard crowds it out" {
+  expect opening_summary([:salt, :bread, :butter])
+    == "Hauls salt to Butterwick, crumbs to Butterwick and butter to Breadford. A lap takes 24 s."
+  expect opening_summary([:salt, :bread, :butter], cargo: [(:butter, 8)])
+    == "Hauls crumbs to Butterwick and butter to Breadford. Leaves salt behind. A lap takes 24 s."
+}
+
+test "a route with nothing to trade says so, even if it sells off leftovers" {
+  expect opening_summary([:salt, :sugar], cargo: [(:butter, each(0, 8))])
+    == "No stop wants what another sells. A lap takes 15 s, and banks the takings."
+}
+
+test "hauls that come only from cargo already aboard go first" {
+  expect opening_summary([:salt, :sugar], cargo: [(:soup, 1)])
+    .starts_with("Hauls soup to Saltcombe. A lap")
+  expect opening_summary([:butter, :bread], cargo: [(:soup, 1)])
+    .starts_with("Hauls soup to Breadford, butter to Breadford and crumbs to Butterwick. A lap")
+
+  // Saltcombe is on this route, but only the galleon ever has room for more salt.
+  expect opening_summary([:bread, :butter, :salt], cargo: [(:salt, 1)])
+    .starts_with("Hauls salt to Butterwick, crumbs to Butterwick and butter to Breadford. A lap")
+  expect opening_summary([:bread, :butter, :salt], hull: :galleon, cargo: [(:salt, 1)])
+    .starts_with("Hauls crumbs to Butterwick, butter to Breadford and salt to Butterwick. A lap")
+}
+
+test "more than three hauls are cut down to their goods" {
+  expect opening_summary([:soup, :bread, :butter], hull: :galleon)
+    .starts_with("Hauls crumbs, butter and soup. A lap")
+}
+
+test "an open warehouse's sales to its own port are a haul, in its usual place" {
+  var game = Game(1)
+  expect game.obey(:build_warehouse(:bread)) and game.obey(:stockpile(:bread, :soup))
+  expect game.obey(:set_route(0, [:soup, :bread]))
+  while game.ports[:bread].stored(:soup) == 0 { game.step() }
+  expect game.obey(:open_warehouse(:bread))
+  expect route_summary([:butter, :bread], laden(:skiff, [(:soup, each(0, 1))]), game)
+    .starts_with("Hauls butter to Breadford, crumbs to Butterwick and soup to Breadford. A lap")
+}
+
+expect cargo_summary(Forecast { hauls: [], left_behind: [:salt] }) == "Leaves salt behind."
 
 fn any_of<T: Copy>(items: [T], edit rng: random.Rng) -> T { items[rng.below(items.size)] }
 

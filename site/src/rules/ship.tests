@@ -1,0 +1,10 @@
+import ./menu { Good }
+
+pub fn laden(hull: Hull, cargo: [(Good, Int)]) -> Ship {
+  var hold = Hold(hull.capacity)
+  for (good, count) in cargo {
+    for _ in 0..count { expect hold.load(good) }
+  }
+
+  Ship { ..Ship("Peppercorn", Point {}), hull, hold }
+}
