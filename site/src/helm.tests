@@ -1,5 +1,6 @@
 import test_tabs { css, in_row, wait }
-import ./playing { center_of, color_at, dish, sail, sit_down, text_of }
+import ./playing { center_of, color_at, dish, resume, sail, sit_down, text_of }
+import ./rules/journal { Journal }
 
 with test_tabs
 
@@ -91,6 +92,25 @@ test "a finger plots a route on a phone" {
   tab.finger_move(css(".board"), to.0, to.1)
   tab.finger_up()
   expect text_of(tab, ".stop") == "Saltcombe | Soupthampton" and tab.is_visible("Set sail")
+}
+
+test "the summary and Set sail stay on a phone's screen, up to the longest route" {
+  (width, height) = each((390, 844), (375, 667), (320, 568))
+  tab = resume(Journal { seed: 1, tick: 2400 })
+  tab.resize(width, height)
+  for stop in [Dish.butter, :salt, :bread, :roast, :potatoes, :salad, :sugar, :berries] {
+    tab.click(dish(stop.town))
+    for box in [tab.bounding_box(css("#summary")), tab.bounding_box("Set sail")] {
+      expect box.y >= 0.0 and box.y + box.height <= F64(height)
+    }
+  }
+
+  expect not tab.overflows_horizontally(css("html"))
+  expect text_of(tab, "#summary")
+    == "Hauls butter to Spudleigh, gravy to Spudleigh and mash to Roastock. "
+      + "Leaves crumbs, salt, cress and berries behind. A lap takes 64 s, and banks the takings."
+  tab.click("Set sail")
+  expect text_of(tab, ".doing") == "Bound for Butterwick"
 }
 
 test "a route is stitched between its own stops, in its ship's color" {

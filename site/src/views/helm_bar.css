@@ -31,3 +31,9 @@ p { margin: 0.2rem 0 0; line-height: 1.25 }
 @media (max-width: 56rem) {
   .helm { position: sticky; top: 0.25rem; z-index: 1 }
 }
+
+/* On a phone, a long draft rises over the foot of the table, to keep Set sail on the screen. */
+@media (max-width: 36rem) {
+  .helm:has(.stops) { bottom: 0; row-gap: 0.2rem; padding-inline: 0.6rem }
+  #summary { font-size: 0.9rem }
+}
