@@ -1,5 +1,7 @@
 import test_tabs { css, in_row, wait }
-import ./playing { center_of, color_at, dish, resume, sail, sit_down, text_of }
+import ./playing {
+  center_of, color_at, dish, resume, resume_with_two_ships, sail, sit_down, text_of,
+}
 import ./rules/journal { Journal }
 
 with test_tabs
@@ -41,6 +43,22 @@ test "the summary doesn't promise salt that the ship never has room for" {
   for town in ["Breadford", "Butterwick", "Saltcombe"] { tab.click(dish(town)) }
   expect text_of(tab, "#summary")
     == "Hauls crumbs to Butterwick and butter to Breadford. Leaves salt behind. A lap takes 24 s."
+}
+
+test "the summary goes by the hull and the cargo of whichever ship is selected" {
+  tab = resume_with_two_ships()
+  tab.click(in_row("Caraway", "New route"))
+  tab.drag(dish("Butterwick"), dish("Sugar Bowl"))
+
+  // The two are 270 apart, which is 39 ticks for a brig and 36 for a skiff. A call takes 13.
+  expect text_of(tab, "#summary")
+    == "No stop wants what another sells. A lap takes 11 s, and banks the takings."
+  tab.click("Peppercorn")
+  expect tab.is_visible("Route for Peppercorn")
+  expect text_of(tab, "#summary")
+    == "Hauls crumbs to Butterwick. A lap takes 10 s, and banks the takings."
+  tab.click("Set sail")
+  expect tab.texts(css(".route"))[0] == "Butterwick → Sugar Bowl"
 }
 
 test "plotting a route to a stockpile changes nothing in the dinner" {

@@ -1,5 +1,5 @@
 import test_tabs { wait }
-import ./playing { dish, sit_down, text_of }
+import ./playing { dish, resume_with_two_ships, sail, sit_down, text_of }
 
 with test_tabs
 
@@ -22,4 +22,14 @@ test "the fleet can be commanded from the keyboard alone" {
   for key in ["p", "n", "b"] { tab.press(key) }
   wait(2s)
   expect text_of(tab, ".now, .selected .doing") == "Soup 2:00 | Bound for Sugar Bowl"
+}
+
+test "the key for banking turns only the selected ship" {
+  tab = resume_with_two_ships()
+  tab.click("Caraway")
+  sail(tab, "Butterwick", "Breadford")
+  tab.click("Caraway")
+  expect text_of(tab, ".doing") == "At Sugar Bowl | Bound for Butterwick"
+  tab.press("b")
+  expect text_of(tab, ".doing") == "At Sugar Bowl | Bound for Sugar Bowl"
 }

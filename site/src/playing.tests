@@ -1,7 +1,7 @@
 // Steps that the page tests share.
 import json
 import test_tabs { BrowserTab, TestColor, css, open_blank_tab, open_tab, wait }
-import ./rules/journal { Journal }
+import ./rules/journal { Given, Journal }
 
 pub fn sit_down() -> BrowserTab {
   tab = open_tab("/")
@@ -15,6 +15,18 @@ pub fn resume(saved: Journal) -> BrowserTab {
   tab.store(:local, "dinner", json.encode(saved))
   tab.visit("/")
   tab.set_frame_rate(4)
+  tab
+}
+
+// Peppercorn is a skiff that's laden, and Caraway is an empty brig.
+pub fn resume_with_two_ships() -> BrowserTab {
+  orders = [
+    Given { tick: 0, order: :set_route(0, [:salt, :soup, :bread, :sugar]) },
+    Given { tick: 1050, order: :buy_ship },
+    Given { tick: 1050, order: :refit(1) },
+  ]
+  tab = resume(Journal { seed: 1, tick: 1050, orders })
+  expect text_of(tab, ".contents") == "3 crumbs 5 soup (8/8) | Empty, holds 16"
   tab
 }
 

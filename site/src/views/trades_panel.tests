@@ -1,5 +1,5 @@
 import test_tabs { becomes_true, css }
-import ../playing { sit_down, text_of }
+import ../playing { resume_with_two_ships, sit_down, text_of }
 
 with test_tabs
 
@@ -16,4 +16,14 @@ test "a haul can be plotted from the list, and its gain sinks once it's been mad
   tab.click("1×")
   expect becomes_true(30s, () => text_of(tab, "#aloft") != "0")
   expect tab.texts(css("td:nth-child(2)"))[2] == "27"
+}
+
+test "laps are timed for the selected ship" {
+  // The two are 270 apart, which is 36 ticks for a skiff and 39 for a brig.
+  (ship, lap) = each(("Peppercorn", "10 s"), ("Caraway", "11 s"))
+  tab = resume_with_two_ships()
+  tab.click(ship)
+  tab.click("Trades")
+  row = text_of(tab, "tbody tr:nth-child(3)")
+  expect row.starts_with("butter to Breadford") and row.ends_with(lap)
 }
