@@ -1,6 +1,7 @@
-// How a captain trades in port. This only decides what to try. Stalls and holds carry it out a
-// crumb at a time, so no decision here can break their rules.
+// How a captain trades in port. This only decides what to try. The port carries it out a crumb at
+// a time, so no decision here can break the rules of trade.
 import ./hold { Hold }
+import ./ledger { books }
 import ./menu { Dish, Good }
 import ./port { Port }
 import ./stall { Stall }
@@ -51,6 +52,8 @@ pub fn trade(
   edit cash: Int,
   outlook: Outlook,
 ) -> ignorable Moves {
+  claim books(port, hold, cash) == old books(port, hold, cash)
+
   var moves: Moves = []
   if port.warehouse?.stockpiling is some(good) {
     moves += stockpile(good, edit port, edit hold, edit cash)
@@ -61,32 +64,32 @@ pub fn trade(
   }
 
   moves += draw_on_warehouse(edit port, edit hold, edit cash, outlook)
-  if port.dish.makes is some(good) {
-    moves += buy(edit port.stall(good), edit hold, edit cash, outlook)
-  }
+  if port.dish.makes is some(good) { moves += buy(good, edit port, edit hold, edit cash, outlook) }
 
   moves
 }
 
 // Stores what's aboard, and then buys one more load for the store if the good is made here.
 fn stockpile(good: Good, edit port: Port, edit hold: Hold, edit cash: Int) -> Moves {
-  var warehouse = port.warehouse.take() else return []
+  claim books(port, hold, cash) == old books(port, hold, cash)
+
   var moves: Moves = []
-  while hold.transfer(good, edit warehouse.stock) { moves.push(:delivered_from_hold(good)) }
+  while port.store(good, edit hold) { moves.push(:delivered_from_hold(good)) }
   if port.dish.makes == good {
     var outlook = Outlook {}
-    outlook.stockpile_room[good] = warehouse.stock.room()
-    moves += buy(edit port.stall(good), edit hold, edit cash, outlook)
-    while hold.transfer(good, edit warehouse.stock) { moves.push(:delivered_from_hold(good)) }
+    outlook.stockpile_room[good] = port.warehouse?.stock.room() else 0
+    moves += buy(good, edit port, edit hold, edit cash, outlook)
+    while port.store(good, edit hold) { moves.push(:delivered_from_hold(good)) }
   }
 
-  port.warehouse = warehouse
   moves
 }
 
 // Sells every crumb that wouldn't fetch more at a later stop. So cargo that no stop wants is sold
 // off to free the hold, except by a ship that's waiting for a new route.
 fn sell(good: Good, edit port: Port, edit hold: Hold, edit cash: Int, outlook: Outlook) -> Moves {
+  claim books(port, hold, cash) == old books(port, hold, cash)
+
   is_wanted = port.dish.is_buyer_of(good)
   if not is_wanted and (not outlook.sells_leftovers or outlook.demand_above(good, 0) > 0) {
     return []
@@ -94,7 +97,7 @@ fn sell(good: Good, edit port: Port, edit hold: Hold, edit cash: Int, outlook: O
 
   var moves: Moves = []
   while hold.count(good) > outlook.demand_above(good, port.stall(good).bid) {
-    if not port.stall(good).sell(edit hold, edit cash) { break }
+    if not port.sell(good, edit hold, edit cash) { break }
     if not is_wanted { continue }
     port.delivered += 1
     moves.push(:delivered_from_hold(good))
@@ -106,35 +109,41 @@ fn sell(good: Good, edit port: Port, edit hold: Hold, edit cash: Int, outlook: O
 // The crew carries up to a shipload of each good from an open warehouse to this port's own market,
 // and then loads what the other stops want.
 fn draw_on_warehouse(edit port: Port, edit hold: Hold, edit cash: Int, outlook: Outlook) -> Moves {
-  if port.warehouse?.stockpiling is not none { return [] }
-  var warehouse = port.warehouse.take() else return []
+  claim books(port, hold, cash) == old books(port, hold, cash)
+
+  if port.warehouse is none or port.warehouse?.stockpiling is not none { return [] }
   var moves: Moves = []
   for good in port.dish.wanted() {
+    invariant books(port, hold, cash) == old books(port, hold, cash)
+
     for _ in 0..min(hold.capacity, port.stall(good).bid - good.home_price) {
-      if port.stall(good).sell(edit warehouse.stock, edit cash) {
+      invariant books(port, hold, cash) == old books(port, hold, cash)
+
+      if port.sell_stored(good, edit cash) {
         port.delivered += 1
         moves.push(:delivered_from_warehouse(good))
       }
     }
   }
 
-  for good in warehouse.stock.goods() {
+  for good in Good.all.filter(it => port.stored(it) > 0) {
+    invariant books(port, hold, cash) == old books(port, hold, cash)
+
     demand = outlook.demand_above(good, good.home_price)
-    while hold.count(good) < demand and warehouse.stock.transfer(good, edit hold) {
-      moves.push(:loaded(good))
-    }
+    while hold.count(good) < demand and port.fetch(good, edit hold) { moves.push(:loaded(good)) }
   }
 
-  port.warehouse = warehouse
   moves
 }
 
 // Buys for as long as the next crumb would still be worth more than it costs.
-fn buy(edit stall: Stall, edit hold: Hold, edit cash: Int, outlook: Outlook) -> Moves {
+fn buy(good: Good, edit port: Port, edit hold: Hold, edit cash: Int, outlook: Outlook) -> Moves {
+  claim books(port, hold, cash) == old books(port, hold, cash)
+
   var moves: Moves = []
-  while hold.count(stall.good) < outlook.demand_above(stall.good, stall.ask()) {
-    if not stall.buy(edit hold, edit cash) { break }
-    moves.push(:loaded(stall.good))
+  while hold.count(good) < outlook.demand_above(good, port.stall(good).ask()) {
+    if not port.buy(good, edit hold, edit cash) { break }
+    moves.push(:loaded(good))
   }
 
   moves

@@ -71,6 +71,7 @@ test "cargo that no stop wants is sold off, unless the ship is waiting for order
   expect visit.hold.total() == 2
   visit.trade_before([:butter])
   expect visit.hold.total() == 0 and visit.cash == 1000 + 18 + 17 and visit.port.delivered == 0
+  expect visit.port.stall(:soup).bid == 16
 }
 
 test "a captain buys for a stockpile on the route, up to the limit" {

@@ -39,6 +39,10 @@ pub fn Hold.unload(edit self, good: Good) -> Bool {
 pub fn Hold.transfer(edit self, good: Good, edit other: Hold) -> Bool {
   claim result == (old @count(good) > 0 and old other.room() > 0)
   claim @count(good) + other.count(good) == old @count(good) + old other.count(good)
+  claim every it: Good {
+    it == good or (@count(it) == (old self).count(it) and other.count(it) == (old other).count(it))
+  }
+
   claim @capacity == old @capacity and other.capacity == old other.capacity
 
   @count(good) > 0 and other.load(good) and @unload(good)

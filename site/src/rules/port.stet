@@ -1,7 +1,8 @@
 import ./hold { Hold }
+import ./ledger { books }
 import ./menu { Dish, Good }
 import ./point { Point }
-import ./stall { Stall }
+import ./stall { Stall, twice_the_climb }
 
 pub const warehouse_capacity = 120
 
@@ -17,6 +18,9 @@ pub type Port {
   pub delivered: Int = 0,
   stalls: List<Stall>,
 }
+  // Every good has a stall of its own.
+  claim @stalls.size == Good.all.size
+  claim every good: Good { @stalls[Int(good)].good == good }
 
 pub fn Port.new(dish: Dish, place: Point) -> Port {
   Port { dish, place, stalls: Good.all.map(good => Stall(good, usual_price(dish, good))) }
@@ -28,7 +32,43 @@ pub fn usual_price(dish: Dish, good: Good) -> Int {
   dish.offer_for(good) else (2 * good.home_price)
 }
 
-pub fn Port.stall(self, good: Good) -> edit Stall { @stalls[Int(good)] }
+pub fn Port.stall(self, good: Good) -> read Stall { @stalls[Int(good)] }
+
+pub spec fn Port.twice_the_climbs(self) -> Int { @stalls.sum(stall => twice_the_climb(stall.bid)) }
+
+// Each of the next five moves one crumb, and returns false if that can't be done.
+pub fn Port.buy(edit self, good: Good, edit hold: Hold, edit cash: Int) -> Bool {
+  claim books(self, hold, cash) == old books(self, hold, cash)
+
+  @stalls[Int(good)].buy(edit hold, edit cash)
+}
+
+pub fn Port.sell(edit self, good: Good, edit hold: Hold, edit cash: Int) -> Bool {
+  claim books(self, hold, cash) == old books(self, hold, cash)
+
+  @stalls[Int(good)].sell(edit hold, edit cash)
+}
+
+pub fn Port.sell_stored(edit self, good: Good, edit cash: Int) -> Bool {
+  claim every hold: Hold { books(self, hold, cash) == books(old self, hold, old cash) }
+
+  edit warehouse = @warehouse else return false
+  @stalls[Int(good)].sell(edit warehouse.stock, edit cash)
+}
+
+pub fn Port.store(edit self, good: Good, edit hold: Hold) -> Bool {
+  claim books(self, hold, 0) == old books(self, hold, 0)
+
+  edit warehouse = @warehouse else return false
+  hold.transfer(good, edit warehouse.stock)
+}
+
+pub fn Port.fetch(edit self, good: Good, edit hold: Hold) -> Bool {
+  claim books(self, hold, 0) == old books(self, hold, 0)
+
+  edit warehouse = @warehouse else return false
+  warehouse.stock.transfer(good, edit hold)
+}
 
 // What a ship can load here, from the market or from an open warehouse.
 pub fn Port.supplies(self) -> List<Good> {
@@ -57,4 +97,24 @@ pub fn Port.recover(edit self, craved: Good?) {
 
 pub fn Port.set_stockpiling(edit self, good: Good?) {
   if edit @warehouse is some(warehouse) { warehouse.stockpiling = good }
+}
+
+pub proof fn dearer_climbs_cost_more(cheap: Port, dear: Port) {
+  require every good: Good { cheap.stall(good).bid <= dear.stall(good).bid }
+  claim cheap.twice_the_climbs() <= dear.twice_the_climbs()
+
+  prove every i, good in Good.all { Int(good) == i and cheap.stalls[i].bid <= dear.stalls[i].bid }
+
+  compare_climbs(cheap.stalls, dear.stalls)
+}
+
+proof fn compare_climbs(low: [Stall], high: [Stall]) {
+  require low.size == high.size and every i in 0..low.size { low[i].bid <= high[i].bid }
+  claim low.sum(stall => twice_the_climb(stall.bid))
+    <= high.sum(stall => twice_the_climb(stall.bid))
+
+  if low.size > 0 {
+    prove twice_the_climb(low[0].bid) <= twice_the_climb(high[0].bid)
+    compare_climbs(low[1..], high[1..])
+  }
 }

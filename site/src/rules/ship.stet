@@ -1,5 +1,6 @@
 import ./captain { Outlook }
 import ./hold { Hold }
+import ./ledger { books }
 import ./point { Point }
 import ./port { Port }
 import ./voyage { Voyage }
@@ -38,6 +39,7 @@ pub fn Ship.refit(edit self) {
 // Trades at the port where the ship has just docked. Cargo is paid for from the strongbox, and then
 // on the sugar bowl's credit. Takings stay aboard until the ship calls at the bowl itself.
 pub fn Ship.call_at(edit self, edit port: Port, edit bowl: Size, outlook: Outlook, tick: Int) {
+  claim books(port, @hold, @strongbox + bowl) == old books(port, @hold, @strongbox + bowl)
   claim old port.dish == :sugar or bowl <= old bowl
   claim identical(@voyage, old @voyage)
 
@@ -60,6 +62,7 @@ pub fn Ship.call_at(edit self, edit port: Port, edit bowl: Size, outlook: Outloo
 
 // At coffee, a ship that's at the sugar bowl sells it whatever is still aboard.
 pub fn Ship.sell_up(edit self, edit port: Port, edit bowl: Size) {
+  claim books(port, @hold, bowl) == old books(port, @hold, bowl)
   claim identical(@voyage, old @voyage)
 
   var cash = 0

@@ -56,10 +56,11 @@ pub type Deal = buy | sell
 
 // The cost of climbing from the foot of the ladder to this rung, doubled so that it needs no
 // division.
-spec fn twice_the_climb(rung: Int) -> Int { rung * (rung + 1) }
+pub spec fn twice_the_climb(rung: Int) -> Int { rung * (rung + 1) }
 
 // The cash that's left after any run of deals at one stall, with no time passing between them. The
-// game never calls this. It's here to state the rule that reselling makes no profit.
+// game never calls this. It states the rule that reselling makes no profit, and ledger.stet has the
+// same rule for a captain's whole call.
 pub fn cash_after(deals: [Deal], edit stall: Stall, edit hold: Hold, start: Int) -> Int {
   claim if hold.count(stall.good) >= old hold.count(stall.good) { result <= start }
 
