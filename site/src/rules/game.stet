@@ -2,6 +2,7 @@
 import ./captain { Outlook }
 import ./clock { Course }
 import ./evening { Craving, Evening, Pass }
+import ./ledger { books }
 import ./menu { Dish, Good }
 import ./orders { Order }
 import ./port { Port, Warehouse }
@@ -39,6 +40,10 @@ pub type Game {
   claim every dish, port in @ports { port.dish == dish }
   // No ship is ever docked at, bound for or routed through a port that has gone.
   claim every ship in @ships { ship.voyage.keeps_to(@ports) }
+  // Takings that have reached the sugar bowl are in it.
+  claim every ship in @ships {
+    if ship.voyage.is_home() { ship.strongbox == 0 }
+  }
 
 pub fn Game.new(seed: Int) -> Game {
   evening = Evening(seed)
@@ -125,6 +130,11 @@ pub fn Game.step(edit self) {
   // The score never grows unless a ship is at the sugar bowl.
   claim @bowl <= old @bowl or @has_ship_home()
 
+  // It changes by just what the ships pay in, and one that isn't at the bowl pays in nothing.
+  claim @bowl - old @bowl == @paid_in() - old @paid_in()
+  claim @ships.size == old @ships.size
+  claim every i, ship in @ships { ship.has_traded_only_in_port((old @ships)[i]) }
+
   if @is_over() { return }
   @tick += 1
   if @tick == @course().starts_at() { @serve(@course()) }
@@ -199,8 +209,13 @@ spec fn Game.has_ship_home(self) -> Bool {
   any ship in @ships { ship.voyage.is_home() }
 }
 
+spec fn Game.paid_in(self) -> Int { @ships.sum(ship => ship.paid_in()) }
+
 fn Game.sail_fleet(edit self) {
   claim @bowl <= old @bowl or @has_ship_home()
+  claim @bowl - old @bowl == @paid_in() - old @paid_in()
+  claim @ships.size == old @ships.size
+  claim every i, ship in @ships { ship.has_traded_only_in_port((old @ships)[i]) }
 
   for index in 0..@ships.size {
     invariant @bowl <= old @bowl or any i in 0..index { @ships[i].voyage.is_home() }
@@ -210,6 +225,21 @@ fn Game.sail_fleet(edit self) {
 }
 
 fn Game.sail(edit self, index: Int) {
+  require 0 <= index < @ships.size
+  spec before = old @ships[index]
+  spec dish = before.voyage.port
+  claim @ships.size == old @ships.size and @ports.has(dish)
+  claim books(@ports[dish], @ships[index].hold, @ships[index].strongbox + @bowl)
+    == books((old @ports)[dish], before.hold, before.strongbox + old @bowl)
+  claim @bowl - old @bowl == @paid_in() - old @paid_in()
+  claim @ships[index].has_traded_only_in_port(before)
+
+  // No other ship or port is touched.
+  claim every i, ship in @ships { i == index or identical(ship, (old @ships)[i]) }
+  claim every other: Dish {
+    other == dish or identical(@ports.get(other), (old @ports).get(other))
+  }
+
   edit ship = @ships[index]
   here = ship.voyage.port
   if not ship.voyage.advance(@ports[here].place, ship.hull.speed) { return }
@@ -219,6 +249,13 @@ fn Game.sail(edit self, index: Int) {
 
 fn Game.pour_coffee(edit self) {
   claim if old @has_ship_home() { @has_ship_home() } else { @bowl == old @bowl }
+  claim @bowl - old @bowl == @paid_in() - old @paid_in()
+  claim @ships.size == old @ships.size
+  claim every i, ship in @ships { ship.voyage.is_home() or identical(ship, (old @ships)[i]) }
+
+  // The bowl pays its own prices, which sink as they do anywhere.
+  claim 2 * (@bowl - old @bowl)
+    == old @ports[:sugar].twice_the_climbs() - @ports[:sugar].twice_the_climbs()
 
   for edit ship in @ships {
     if ship.voyage.is_home() { ship.sell_up(edit @ports[:sugar], edit @bowl) }

@@ -30,6 +30,19 @@ pub type Ship {
 
 pub fn Ship.new(name: Str, place: Point) -> Ship { Ship { name, voyage: Voyage(place) } }
 
+// What the ship has put into the sugar bowl in all, less what it has spent on the bowl's credit.
+pub spec fn Ship.paid_in(self) -> Int { @profit - @strongbox }
+
+pub spec fn Ship.has_same_load(self, before: Ship) -> Bool {
+  identical(@hold, before.hold) and @strongbox == before.strongbox
+}
+
+// A ship that isn't at the sugar bowl pays nothing in, and trades only at the moment that it docks.
+pub spec fn Ship.has_traded_only_in_port(self, before: Ship) -> Bool {
+  if @voyage.is_home() { return true }
+  @paid_in() <= before.paid_in() and (@voyage.has_just_docked() or @has_same_load(before))
+}
+
 pub fn Ship.refit(edit self) {
   larger = @hull.larger() else return
   @hull = larger
