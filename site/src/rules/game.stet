@@ -37,6 +37,9 @@ pub type Game {
 }
   // The sugar bowl is never cleared, so there's always somewhere to divert to.
   claim @ports.has(:sugar)
+  // Ports come and go when the menu says.
+  claim 0 <= @tick <= clock.coffee_tick
+  claim every dish: Dish { @ports.has(dish) == dish.is_on_table_at(@tick) }
   claim every dish, port in @ports { port.dish == dish }
   // No ship is ever docked at, bound for or routed through a port that has gone.
   claim every ship in @ships { ship.voyage.keeps_to(@ports) }
@@ -48,9 +51,9 @@ pub type Game {
 pub fn Game.new(seed: Int) -> Game {
   evening = Evening(seed)
   var ports = Map<Dish, Port>()
-  ports[:sugar] = Port(:sugar, evening.place_of(:sugar, 0.0))
+  serve(:soup, edit ports, evening)
   var game = Game { evening, ports }
-  game.serve(:soup)
+  game.record(:served(:soup))
   game.launch_ship()
   game
 }
@@ -60,6 +63,8 @@ pub fn Game.is_over(self) -> Bool { @tick >= clock.coffee_tick }
 pub fn Game.dishes(self) -> List<Dish> { Dish.all.filter(dish => @ports.has(dish)) }
 pub fn Game.sugar_aloft(self) -> Int { @ships.sum(ship => ship.strongbox) }
 pub fn Game.is_fleet_recalled(self) -> Bool { @ships.all(ship => ship.voyage.is_recalled) }
+
+pub fn Game.has_warehouse(self, dish: Dish) -> Bool { @ports.get(dish)?.warehouse is not none }
 
 pub fn Game.delivered(self) -> Int { Dish.all.sum(dish => @last_seen(dish).delivered) }
 
@@ -125,7 +130,7 @@ fn Game.launch_ship(edit self) {
 
 pub fn Game.step(edit self) {
   // Nothing that arrives after the coffee counts.
-  claim if old @is_over() { identical(self, old self) }
+  claim if old @is_over() { identical(self, old self) } else { @tick == old @tick + 1 }
 
   // The score never grows unless a ship is at the sugar bowl.
   claim @bowl <= old @bowl or @has_ship_home()
@@ -135,11 +140,13 @@ pub fn Game.step(edit self) {
   claim @ships.size == old @ships.size
   claim every i, ship in @ships { ship.has_traded_only_in_port((old @ships)[i]) }
 
+  // A warehouse lasts for just as long as its plate.
+  claim every dish: Dish {
+    @has_warehouse(dish) == ((old self).has_warehouse(dish) and dish.is_on_table_at(@tick))
+  }
+
   if @is_over() { return }
-  @tick += 1
-  if @tick == @course().starts_at() { @serve(@course()) }
-  leaving = @dishes().filter(dish => dish.cleared_at() == @tick)
-  if not leaving.is_empty() { @clear_away(leaving) }
+  @follow_menu()
   @heed_diners()
   if @tick % clock.ticks_per_second == 0 { @recover_prices() }
   @sail_fleet()
@@ -152,45 +159,110 @@ pub fn Game.run_until(edit self, tick: Int) {
 
 fn Game.record(edit self, take news: News) { @chronicle.push(Entry { tick: @tick, news }) }
 
-fn Game.serve(edit self, course: Course) {
-  @record(:served(course))
-  for dish in menu.dishes_during(course) {
-    if not @ports.has(dish) {
-      @ports[dish] = Port(dish, @evening.place_of(dish, F64(@tick)))
+// The clock and the ports have to move together, so the helpers here get only the fields they need.
+fn Game.follow_menu(edit self) {
+  proved require not @is_over()
+  claim @tick == old @tick + 1
+  claim are_kept_or_new(@ports, old @ports)
+
+  // Nothing is saved from a cleared plate, or paid for it.
+  claim @bowl == old @bowl and @ships.size == old @ships.size
+  claim every i, ship in @ships { ship.has_same_load((old @ships)[i]) }
+
+  // No ship turns unless its port has gone.
+  claim every i, ship in @ships { ship.voyage.is_adapted_from((old @ships)[i].voyage, @ports) }
+
+  tick = @tick + 1
+  course = clock.course_at(tick)
+  leaving = menu.leaving_at(tick)
+  var news = List<News>()
+  @tick = tick
+  if tick == course.starts_at() {
+    news.push(:served(course))
+    serve(course, edit @ports, @evening)
+  }
+
+  prove are_kept_or_new(@ports, old @ports)
+  prove every ship in @ships { ship.voyage.is_adapted_from(ship.voyage, @ports) } by {
+    voyage.needs_no_adapting(ship.voyage, @ports)
+  }
+
+  if not leaving.is_empty() { news += clear_away(leaving, edit @ports, edit @ships) }
+  for item in news { @record(item) }
+}
+
+// A port that stays is untouched, and a new one has no warehouse.
+spec fn are_kept_or_new(ports: Ports, before: Ports) -> Bool {
+  every dish, port in ports {
+    if before.has(dish) {
+      identical(port, before[dish])
+    } else {
+      port.dish == dish and port.warehouse is none
     }
   }
 }
 
-fn Game.clear_away(edit self, leaving: [Dish]) {
-  proved require not leaving.has(:sugar)
+fn serve(course: Course, edit ports: Ports, evening: Evening) {
+  claim every dish: Dish {
+    ports.has(dish) == ((old ports).has(dish) or menu.dishes_during(course).has(dish))
+  }
 
+  claim are_kept_or_new(ports, old ports)
+
+  dishes = menu.dishes_during(course)
+  for at, dish in dishes {
+    invariant every it: Dish {
+      ports.has(it) == ((old ports).has(it) or dishes[..at].has(it))
+    }
+
+    invariant are_kept_or_new(ports, old ports)
+
+    if not ports.has(dish) {
+      ports[dish] = Port(dish, evening.place_of(dish, F64(course.starts_at())))
+    }
+  }
+}
+
+fn clear_away(leaving: [Dish], edit ports: Ports, edit ships: List<Ship>) -> List<News> {
+  proved require ports.has(:sugar) and not leaving.has(:sugar)
+
+  var news = List<News>()
   for dish in leaving {
-    @record(:cleared(@ports[dish]))
-    if @ports[dish].warehouse?.stock.total() is some(lost) { @record(:warehouse_lost(dish, lost)) }
+    news.push(:cleared(ports[dish]))
+    if ports[dish].warehouse?.stock.total() is some(lost) { news.push(:warehouse_lost(dish, lost)) }
   }
 
-  was_bound_for = @ships.map(ship => ship.voyage.port)
-  @remove_ports(leaving)
+  was_bound_for = ships.map(ship => ship.voyage.port)
+  remove_ports(leaving, edit ports, edit ships)
   for i, dish in was_bound_for {
-    if leaving.has(dish) { @record(:diverted(@ships[i].name, @ships[i].voyage.port)) }
+    if leaving.has(dish) { news.push(:diverted(ships[i].name, ships[i].voyage.port)) }
   }
+
+  news
 }
 
 // The ports all go before any ship turns, so that none diverts to a plate that's leaving too.
-fn Game.remove_ports(edit self, leaving: [Dish]) {
-  proved require not leaving.has(:sugar)
+fn remove_ports(leaving: [Dish], edit ports: Ports, edit ships: List<Ship>) {
+  proved require ports.has(:sugar) and not leaving.has(:sugar)
   claim every dish: Dish {
-    @ports.has(dish) == ((old @ports).has(dish) and not leaving.has(dish))
+    ports.has(dish) == ((old ports).has(dish) and not leaving.has(dish))
   }
 
-  claim @ships.size == old @ships.size
-  claim every i, ship in @ships { ship.voyage.is_adapted_from((old @ships)[i].voyage, @ports) }
+  claim every dish, port in ports { identical(port, (old ports)[dish]) }
+  claim ships.size == old ships.size
+  claim every i, ship in ships { ship.voyage.is_adapted_from((old ships)[i].voyage, ports) }
 
-  @ports.retain((dish, _) => not leaving.has(dish))
-  for edit ship in @ships { ship.voyage.adapt_to(@ports) }
+  ports.retain((dish, _) => not leaving.has(dish))
+  for edit ship in ships { ship.voyage.adapt_to(ports) }
+}
+
+spec fn Game.has_warehouses_of(self, before: Game) -> Bool {
+  every dish: Dish { @has_warehouse(dish) == before.has_warehouse(dish) }
 }
 
 fn Game.heed_diners(edit self) {
+  claim @has_warehouses_of(old self)
+
   for dish in @dishes() { @ports[dish].place = @evening.place_of(dish, F64(@tick)) }
   if @evening.passes.first_where(it => it.tick == @tick) is some(pass) { @record(:passed(pass)) }
   if @evening.craving_at(@tick) is some(craving) and craving.tick == @tick {
@@ -199,6 +271,8 @@ fn Game.heed_diners(edit self) {
 }
 
 fn Game.recover_prices(edit self) {
+  claim @has_warehouses_of(old self)
+
   for dish in @dishes() {
     craved = @craved_at(dish)
     @ports[dish].recover(craved)
@@ -212,6 +286,7 @@ spec fn Game.has_ship_home(self) -> Bool {
 spec fn Game.paid_in(self) -> Int { @ships.sum(ship => ship.paid_in()) }
 
 fn Game.sail_fleet(edit self) {
+  claim @has_warehouses_of(old self)
   claim @bowl <= old @bowl or @has_ship_home()
   claim @bowl - old @bowl == @paid_in() - old @paid_in()
   claim @ships.size == old @ships.size
@@ -248,6 +323,7 @@ fn Game.sail(edit self, index: Int) {
 }
 
 fn Game.pour_coffee(edit self) {
+  claim @has_warehouses_of(old self)
   claim if old @has_ship_home() { @has_ship_home() } else { @bowl == old @bowl }
   claim @bowl - old @bowl == @paid_in() - old @paid_in()
   claim @ships.size == old @ships.size

@@ -16,9 +16,10 @@ pub fn calls_in_three_laps(route: [Dish], ship: Ship, dinner: Game) -> List<(Por
   var game = Game { ..dinner, evening, ships: [sailor], bowl: 10_000_000 }
   game.sail_fleet()
   var calls: List<(Port, Port)> = [(dinner.ports[route[0]], game.ports[route[0]])]
+  lull = dinner.tick - dinner.tick % clock.clearing_ticks
   while calls.count(call => call.0.dish == route[0]) < 4 {
     // The clock is put back by whole seconds, so the waiter never comes.
-    game.tick %= clock.ticks_per_second
+    game.tick = lull + game.tick % clock.ticks_per_second
     var unvisited = Game { ..game, ships: [] }
     game.step()
     if game.ships[0].voyage.motion != :docked(voyage.docking_ticks) { continue }
@@ -52,12 +53,15 @@ test "takings aren't in the bowl until the ship brings them" {
 }
 
 test "sugar that's still aloft at coffee doesn't count" {
-  var game = sailing([:butter, :bread])
-  game.run_until(clock.coffee_tick - 1300)
-  game.tick = clock.coffee_tick - 1
+  var game = Game(1)
+  game.run_until(Course.dessert.starts_at())
+  game.ships[0].voyage.follow([:cream, :tart])
+  game.run_until(clock.coffee_tick - 1)
   game.ships[0].voyage.recall()
   for _ in 0..300 { game.step() }
-  expect game.bowl == 600 and game.sugar_aloft() > 1000 and game.tick == clock.coffee_tick
+
+  // The bowl paid 21 to 28 a crumb for the first load of cream.
+  expect game.bowl == 700 - 196 and game.sugar_aloft() > 1000 and game.tick == clock.coffee_tick
 }
 
 // A skiff with this much butter, docked at a dish and waiting for orders.
@@ -97,6 +101,19 @@ test "a warehouse goes with its plate, and one on another plate stays" {
   expect game.dishes().filter(dish => game.ports[dish].warehouse is not none) == [:bread]
   expect game.chronicle.last() == Entry { tick: 1150, news: :warehouse_lost(:soup, 1) }
   expect game.lost() == 1
+}
+
+test "warehouses that go together are all counted, and nothing is paid for them" {
+  var game = Game(1)
+  game.run_until(3549)
+  for i, dish in [Dish.bread, :salad, :roast, :berries] {
+    game.ports[dish].warehouse = Warehouse { stock: laden(:skiff, [(:salt, i), (:roe, 1)]).hold }
+  }
+
+  game.step()
+  expect Dish.all.filter(dish => game.has_warehouse(dish)) == [:berries]
+  expect game.lost() == 1 + 2 + 3 and game.bowl == 700
+  expect not game.obey(:open_warehouse(:bread)) and not game.obey(:build_warehouse(:bread))
 }
 
 test "a ship that's bound for the soup diverts as it's cleared" (seed: u8, lead: u8) {

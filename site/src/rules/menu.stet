@@ -67,6 +67,12 @@ pub fn Dish.cleared_at(self) -> Int? {
   if @last == :dessert { none } else { @last.ends_at() - clock.clearing_ticks }
 }
 
+// What the menu promises. It shares no function with the code that serves and clears.
+pub spec fn Dish.is_on_table_at(self, tick: Int) -> Bool {
+  Int(@first) * clock.course_ticks <= tick
+    and (@last == :dessert or tick + clock.clearing_ticks < (Int(@last) + 1) * clock.course_ticks)
+}
+
 // The ticks that a dish has left, once that's few enough to warn of.
 pub fn Dish.clearing_warning(self, tick: Int) -> Int? {
   left = (try @cleared_at()) - tick
@@ -75,7 +81,17 @@ pub fn Dish.clearing_warning(self, tick: Int) -> Int? {
 
 pub fn served_with(course: Course) -> List<Dish> { Dish.all.filter(dish => dish.first == course) }
 
+pub fn leaving_at(tick: Int) -> List<Dish> {
+  claim every dish: Dish {
+    result.has(dish) == (dish.is_on_table_at(tick - 1) and not dish.is_on_table_at(tick))
+  }
+
+  Dish.all.filter(dish => dish.cleared_at() == tick)
+}
+
 pub fn dishes_during(course: Course) -> List<Dish> {
+  claim every dish: Dish { result.has(dish) == dish.is_on_table_at(course.starts_at()) }
+
   Dish.all.filter(dish => Int(dish.first) <= Int(course) <= Int(dish.last))
 }
 

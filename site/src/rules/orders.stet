@@ -43,13 +43,11 @@ fn Order.makes_sense_in(self, game: Game) -> Bool {
     :set_route(ship, stops) => 0 <= ship < game.ships.size and is_route(stops, game)
     :recall | :resume => true
     :build_warehouse(dish) =>
-      dish != :sugar and game.ports.has(dish) and not has_warehouse(dish, game)
-    :stockpile(dish, _) | :open_warehouse(dish) => has_warehouse(dish, game)
+      dish != :sugar and game.ports.has(dish) and not game.has_warehouse(dish)
+    :stockpile(dish, _) | :open_warehouse(dish) => game.has_warehouse(dish)
   }
 }
 
 fn is_route(stops: [Dish], game: Game) -> Bool {
   stops.size >= 2 and Set.of(stops).size == stops.size and stops.all(stop => game.ports.has(stop))
 }
-
-fn has_warehouse(dish: Dish, game: Game) -> Bool { game.ports.get(dish)?.warehouse is not none }

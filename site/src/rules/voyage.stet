@@ -98,6 +98,11 @@ pub spec fn Voyage.is_adapted_from(self, before: Voyage, ports: Ports) -> Bool {
     }
 }
 
+pub proof fn needs_no_adapting(voyage: Voyage, ports: Ports) {
+  require voyage.keeps_to(ports)
+  claim voyage.is_adapted_from(voyage, ports)
+}
+
 spec fn is_nearest(dish: Dish, ports: Ports, place: Point) -> Bool {
   chosen = ports.get(dish) else return false
   every _, other in ports {
