@@ -104,6 +104,12 @@ pub fn Game.obey(edit self, order: Order) -> Bool {
     identical(self, old self)
   }
 
+  // No order moves a ship, or touches its cargo or its takings.
+  claim @ships.size >= old @ships.size
+  claim every i, before in old @ships {
+    @ships[i].voyage.has_only_turned(before.voyage) and @ships[i].has_same_load(before)
+  }
+
   price = order.price_in(self) else return false
   if price > @bowl { return false }
   @bowl -= price
@@ -140,6 +146,9 @@ pub fn Game.step(edit self) {
   claim @ships.size == old @ships.size
   claim every i, ship in @ships { ship.has_traded_only_in_port((old @ships)[i]) }
 
+  // No ship gets anywhere without flying there.
+  claim old @is_over() or @has_flown_from(old @ships)
+
   // A warehouse lasts for just as long as its plate.
   claim every dish: Dish {
     @has_warehouse(dish) == ((old self).has_warehouse(dish) and dish.is_on_table_at(@tick))
@@ -150,6 +159,7 @@ pub fn Game.step(edit self) {
   @heed_diners()
   if @tick % clock.ticks_per_second == 0 { @recover_prices() }
   @sail_fleet()
+  prove @has_flown_from(old @ships)
   if @is_over() { @pour_coffee() }
 }
 
@@ -285,7 +295,14 @@ spec fn Game.has_ship_home(self) -> Bool {
 
 spec fn Game.paid_in(self) -> Int { @ships.sum(ship => ship.paid_in()) }
 
+spec fn Game.has_flown_from(self, before: [Ship]) -> Bool {
+  @ships.size == before.size and every i, ship in @ships {
+    ship.voyage.is_a_tick_after(before[i].voyage, @ports, before[i].hull.speed)
+  }
+}
+
 fn Game.sail_fleet(edit self) {
+  claim @has_flown_from(old @ships)
   claim @has_warehouses_of(old self)
   claim @bowl <= old @bowl or @has_ship_home()
   claim @bowl - old @bowl == @paid_in() - old @paid_in()
@@ -308,6 +325,7 @@ fn Game.sail(edit self, index: Int) {
     == books((old @ports)[dish], before.hold, before.strongbox + old @bowl)
   claim @bowl - old @bowl == @paid_in() - old @paid_in()
   claim @ships[index].has_traded_only_in_port(before)
+  claim @ships[index].voyage.is_a_tick_after(before.voyage, @ports, before.hull.speed)
 
   // No other ship or port is touched.
   claim every i, ship in @ships { i == index or identical(ship, (old @ships)[i]) }
@@ -328,6 +346,8 @@ fn Game.pour_coffee(edit self) {
   claim @bowl - old @bowl == @paid_in() - old @paid_in()
   claim @ships.size == old @ships.size
   claim every i, ship in @ships { ship.voyage.is_home() or identical(ship, (old @ships)[i]) }
+  claim every i, ship in @ships { identical(ship.voyage, (old @ships)[i].voyage) }
+  claim every dish, port in @ports { identical(port.place, (old @ports)[dish].place) }
 
   // The bowl pays its own prices, which sink as they do anywhere.
   claim 2 * (@bowl - old @bowl)

@@ -126,6 +126,7 @@ test "a ship that's bound for the soup diverts as it's cleared" (seed: u8, lead:
   nearest = game.dishes().map(dish => place.distance_to(game.evening.place_of(dish, 1150.0))).min()
   refuge = game.ships[0].voyage.port
   expect place.distance_to(game.ports[refuge].place) == nearest
+  expect place.distance_to(game.ships[0].voyage.place) <= 7.501
   expect game.chronicle.last()?.news == :diverted("Peppercorn", refuge)
 }
 

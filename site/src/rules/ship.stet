@@ -1,6 +1,7 @@
 import ./captain { Outlook }
 import ./hold { Hold }
 import ./ledger { books }
+import ./menu { Good }
 import ./point { Point }
 import ./port { Port }
 import ./voyage { Voyage }
@@ -34,7 +35,8 @@ pub fn Ship.new(name: Str, place: Point) -> Ship { Ship { name, voyage: Voyage(p
 pub spec fn Ship.paid_in(self) -> Int { @profit - @strongbox }
 
 pub spec fn Ship.has_same_load(self, before: Ship) -> Bool {
-  identical(@hold, before.hold) and @strongbox == before.strongbox
+  @strongbox == before.strongbox
+    and every good: Good { @hold.count(good) == before.hold.count(good) }
 }
 
 // A ship that isn't at the sugar bowl pays nothing in, and trades only at the moment that it docks.

@@ -50,6 +50,25 @@ pub fn Voyage.recall(edit self) {
 
 pub fn Voyage.resume(edit self) { @is_recalled = false }
 
+// A ship may be turned or cast off, but it can't be moved, or docked somewhere else.
+pub spec fn Voyage.has_only_turned(self, before: Voyage) -> Bool {
+  identical(@place, before.place)
+    and (@motion == :flying or (@port == before.port and @motion == before.motion))
+}
+
+// In one tick, a docked ship goes where its dish goes. Any other, even one whose dish has just been
+// cleared from under it, flies toward its port, and can dock only once it's there.
+pub spec fn Voyage.is_a_tick_after(self, before: Voyage, ports: Ports, speed: F64) -> Bool {
+  if before.motion != :flying and ports.has(before.port) {
+    return identical(@place, ports[before.port].place)
+  }
+
+  ports.has(@port)
+    and (@port == before.port or not ports.has(before.port))
+    and identical(@place, before.place.toward(ports[@port].place, speed))
+    and (@motion == :flying) == (@place != ports[@port].place)
+}
+
 // Moves on by one tick, and returns true if the ship has just docked. `harbor` is where its port is
 // now, since a diner may be passing it.
 pub fn Voyage.advance(edit self, harbor: Point, speed: F64) -> Bool {
@@ -88,9 +107,11 @@ pub fn Voyage.adapt_to(edit self, ports: Ports) {
 }
 
 // A ship whose port is removed diverts to the nearest remaining one, and any other holds its
-// course. Either way, the rest of its route stays in order.
+// course. Either way, it starts from where it is, and the rest of its route stays in order.
 pub spec fn Voyage.is_adapted_from(self, before: Voyage, ports: Ports) -> Bool {
-  @route == before.route.filter(stop => ports.has(stop))
+  identical(@place, before.place)
+    and @is_recalled == before.is_recalled
+    and @route == before.route.filter(stop => ports.has(stop))
     and if ports.has(before.port) {
       @port == before.port and @motion == before.motion
     } else {
