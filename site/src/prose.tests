@@ -1,9 +1,9 @@
 import random
 import ./rules/clock
 import ./rules/game { calls_in_three_laps }
-import ./rules/orders { Order }
 import ./rules/port { Port }
 import ./rules/ship { Hull, laden }
+import ./rules/whims { any_of, any_order, any_route }
 
 fn opening_summary(route: [Dish], hull: Hull = :skiff, cargo: [(Good, Int)] = []) -> Text {
   route_summary(route, laden(hull, cargo), Game(1))
@@ -58,25 +58,6 @@ test "an open warehouse's sales to its own port are a haul, in its usual place" 
 }
 
 expect cargo_summary(Forecast { hauls: [], left_behind: [:salt] }) == "Leaves salt behind."
-
-fn any_of<T: Copy>(items: [T], edit rng: random.Rng) -> T { items[rng.below(items.size)] }
-
-fn any_route(game: Game, edit rng: random.Rng) -> List<Dish> {
-  rng.sample(game.dishes(), 2 + rng.below(game.dishes().size - 1))
-}
-
-fn any_order(game: Game, edit rng: random.Rng) -> Order {
-  (ship, dish) = (rng.below(game.ships.size), any_of(game.dishes(), edit rng))
-  match rng.below(10) {
-    0 => :buy_ship
-    1 => :refit(ship)
-    2 => :bank(ship)
-    3 => :build_warehouse(dish)
-    4 | 5 => :stockpile(dish, any_of(game.goods_on_hand(), edit rng))
-    6 | 7 => :open_warehouse(dish)
-    else => :set_route(ship, any_route(game, edit rng))
-  }
-}
 
 fn is_delivered(good: Good, before: Port, after: Port) -> Bool {
   is_sold = after.stall(good).bid < before.stall(good).bid
