@@ -104,8 +104,21 @@ pub fn Game.obey(edit self, order: Order) -> Bool {
     identical(self, old self)
   }
 
+  // The coffee settles the score.
+  claim if old @is_over() { not result }
+
+  // An order does what it says, to just the ships that it's for.
+  claim if result { order.was_carried_out(old self, self) }
+  claim @ships.size == old @ships.size + (if result and order == :buy_ship { 1 } else { 0 })
+  claim every i, before in old @ships { order.is_for_ship(i) or identical(@ships[i], before) }
+
+  // No order changes the time, a price or what's in a warehouse, or takes a warehouse away.
+  claim @tick == old @tick
+  claim every dish, before in old @ports {
+    @ports.get(dish) is some(port) and port.has_wares_of(before)
+  }
+
   // No order moves a ship, or touches its cargo or its takings.
-  claim @ships.size >= old @ships.size
   claim every i, before in old @ships {
     @ships[i].voyage.has_only_turned(before.voyage) and @ships[i].has_same_load(before)
   }

@@ -6,6 +6,8 @@ fn sailing(route: [Dish]) -> Game {
   game
 }
 
+pub fn rich_game(bowl: Size) -> Game { Game { ..Game(1), bowl } }
+
 // Sails three laps in the real game, with the diners and the other ships taken away. Returns the
 // port of each call, as it was before and after. This is the model for a route's summary.
 pub fn calls_in_three_laps(route: [Dish], ship: Ship, dinner: Game) -> List<(Port, Port)> {

@@ -36,6 +36,35 @@ pub fn Order.is_allowed_in(self, game: Game) -> Bool {
   @price_in(game) is some(price) and price <= game.bowl
 }
 
+pub spec fn Order.is_for_ship(self, index: Int) -> Bool {
+  match self {
+    :refit(ship) | :set_route(ship, _) | :bank(ship) => ship == index
+    :recall | :resume => true
+    else => false
+  }
+}
+
+pub spec fn Order.was_carried_out(self, before: Game, after: Game) -> Bool {
+  match self {
+    :buy_ship => after.ships.last() is some(ship)
+      and ship.voyage.is_home()
+      and identical(ship.voyage.place, after.ports[:sugar].place)
+      and ship.hold.total() == 0
+    :refit(index) =>
+      before.ships.get(index) is some(ship) and after.ships.get(index)?.hull == ship.hull.larger()
+    :set_route(index, stops) => after.ships.get(index)?.voyage is some(voyage)
+      and voyage.route == stops
+      and voyage.port == stops.first()
+      and not voyage.is_recalled
+    :bank(index) => after.ships.get(index)?.voyage.port == :sugar
+    :recall => every ship in after.ships { ship.voyage.is_recalled and ship.voyage.port == :sugar }
+    :resume => every ship in after.ships { not ship.voyage.is_recalled }
+    :build_warehouse(dish) | :open_warehouse(dish) =>
+      after.has_warehouse(dish) and after.ports[dish].warehouse?.stockpiling is none
+    :stockpile(dish, good) => after.ports.get(dish)?.warehouse?.stockpiling == good
+  }
+}
+
 fn Order.makes_sense_in(self, game: Game) -> Bool {
   match self {
     :buy_ship => game.ships.size < ship_names.size

@@ -1,13 +1,42 @@
+import ./game { rich_game }
+
 test "a second ship costs 500, and a third 1,000" {
   var game = Game(1)
   expect game.obey(:buy_ship) and game.bowl == 200 and game.ships[1].name == "Caraway"
   expect Order.buy_ship.price_in(game) == 1000 and not game.obey(:buy_ship)
 }
 
+test "a fleet grows to six ships, and a ship to a galleon" {
+  var game = rich_game(20_000), prices = List<Int>()
+  for order in [Order.buy_ship, :refit(5)] {
+    while order.price_in(game) is some(price) {
+      expect game.obey(order)
+      prices.push(price)
+    }
+  }
+
+  expect prices == [500, 1000, 1500, 2000, 2500, 800, 2000]
+  expect game.ships.map(ship => Int(ship.hold.capacity)) == [8, 8, 8, 8, 8, 30]
+}
+
+test "an order can take the bowl's last grain, and no more" {
+  bowl = each(499, 500)
+  var game = rich_game(bowl)
+  expect game.obey(:buy_ship) == (bowl == 500)
+}
+
+test "a new route sends one ship of a recalled fleet out again" {
+  var game = Game(1)
+  expect game.obey(:buy_ship) and game.obey(:recall) and game.is_fleet_recalled()
+  expect game.obey(:set_route(1, [:salt, :soup])) and not game.is_fleet_recalled()
+  expect game.ships.map(ship => ship.voyage.is_recalled) == [true, false]
+}
+
 test "a route needs two stops that differ and are on the table" {
   var game = Game(1)
   expect not game.obey(:set_route(0, [:salt]))
   expect not game.obey(:set_route(0, [:salt, :salt]))
+  expect not game.obey(:set_route(0, [:salt, :soup, :salt]))
   expect not game.obey(:set_route(0, [:salt, :fish]))
   expect not game.obey(:set_route(1, [:salt, :soup]))
   expect game.obey(:set_route(0, [:salt, :soup]))

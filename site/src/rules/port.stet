@@ -78,6 +78,12 @@ pub fn Port.supplies(self) -> List<Good> {
 
 pub fn Port.stored(self, good: Good) -> Int { @warehouse?.stock.count(good) else 0 }
 
+pub spec fn Port.has_wares_of(self, before: Port) -> Bool {
+  identical(@stalls, before.stalls)
+    and (before.warehouse is none or @warehouse is not none)
+    and every good: Good { @stored(good) == before.stored(good) }
+}
+
 pub fn Port.has_use_for(self, good: Good) -> Bool {
   @dish.is_buyer_of(good) or (@warehouse?.stockpiling == good and @warehouse?.stock.room() != 0)
 }

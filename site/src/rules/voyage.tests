@@ -24,6 +24,16 @@ test "a route repeats, and goes on from where it was after a trip to the bank" {
   expect next_calls(edit voyage, ports, 3) == [:sugar, :soup, :bread]
 }
 
+test "a new route starts at its first stop, even after a trip to the bank" {
+  ports = in_a_row([:sugar, :bread, :salt, :soup])
+  var voyage = Voyage(Point {})
+  voyage.follow([:salt, :soup])
+  expect next_calls(edit voyage, ports, 1) == [:salt]
+  voyage.follow([:bread, :soup])
+  voyage.head_for(:sugar)
+  expect next_calls(edit voyage, ports, 2) == [:sugar, :bread]
+}
+
 test "a recalled ship stays home until it's told to resume" {
   ports = in_a_row([:sugar, :bread, :salt])
   var voyage = Voyage(Point {})
