@@ -132,6 +132,39 @@ test "a ship that's bound for the soup diverts as it's cleared" (seed: u8, lead:
   expect game.chronicle.last()?.news == :diverted("Peppercorn", refuge)
 }
 
+test "the log names just the ships that were diverted" {
+  var game = Game(1)
+  game.run_until(1149)
+  expect game.obey(:buy_ship) and game.obey(:set_route(1, [:soup, :salt]))
+  game.step()
+  expect game.chronicle.filter(entry => entry.news is :diverted(_, _))
+    == [Entry { tick: 1150, news: :diverted("Caraway", :sugar) }]
+}
+
+fn times_of(game: Game, is_sought: fn(News) -> Bool) -> List<Int> {
+  game.chronicle.filter(entry => is_sought(entry.news)).map(entry => entry.tick)
+}
+
+test "the log has each course, clearing, craving and pass, once and on time" {
+  var game = Game(1)
+  game.run_until(clock.coffee_tick)
+  expect times_of(game, news => news is :served(_)) == [0, 1200, 2400, 3600]
+  expect times_of(game, news => news is :cleared(_)) == [1150, 2350, 2350] + List.filled(6, 3550)
+  expect times_of(game, news => news is :craved(_)) == [480, 1680, 2880, 4080]
+  expect times_of(game, news => news is :passed(_)) == game.evening.passes.map(pass => pass.tick)
+}
+
+test "a receipt says what a call made or cost, and what was banked" {
+  var game = sailing([:butter, :bread, :sugar]), receipts = List<(Int, Int)>()
+  while receipts.size < 3 and not game.is_over() {
+    game.step()
+    receipt = game.ships[0].receipt else continue
+    if receipt.tick == game.tick { receipts.push((receipt.takings, receipt.banked)) }
+  }
+
+  expect receipts == [(-100, 0), (324 - 84, 0), (0, 240)]
+}
+
 test "a craving doubles a price, which then goes back" {
   var game = Game(1)
   craving = game.evening.cravings[0]

@@ -1,3 +1,5 @@
+import ./game { rich_game }
+
 test "the soup course opens with seven trades" {
   game = Game(1)
   found = among(game.dishes(), game).map(it => "{it.good.name} to {it.to.name} {it.margin()}")
@@ -26,6 +28,26 @@ test "the times that are quoted are the times that a ship takes" {
   quoted_flight = seconds_from_home(game)
   expect game.obey(:recall)
   expect quoted_flight == clock.seconds_in(ticks_to_next_call(edit game, :sugar))
+}
+
+test "the time from home is the last ship's, at its own speed" {
+  var game = rich_game(5000)
+  expect game.obey(:buy_ship) and game.obey(:refit(1)) and game.obey(:refit(1))
+  expect game.obey(:set_route(1, [:salt, :soup]))
+  while game.ships[1].voyage.motion == :flying { game.step() }
+
+  // Saltcombe is 460 from the bowl, which is 75 ticks for a galleon and 62 for a skiff.
+  expect seconds_from_home(game) == 8
+}
+
+test "a ship needs no route while it has cargo to deliver, or has been called home" {
+  var game = Game(1)
+  expect game.obey(:set_route(0, [:butter, :bread]))
+  while game.ships[0].hold.total() == 0 { game.step() }
+  expect game.obey(:set_route(0, [:bread, :sugar])) and first_idle_ship(game) is none
+  game.run_until(300)
+  expect first_idle_ship(game) == 0
+  expect game.obey(:recall) and first_idle_ship(game) is none
 }
 
 test "a route is worth sailing while it has a stockpile to fill or a warehouse to empty" {
