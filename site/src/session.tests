@@ -1,3 +1,4 @@
+import json
 import test_tabs { becomes_true, open_blank_tab, wait }
 import ./playing { resume, sail, sit_down, text_of }
 
@@ -13,6 +14,23 @@ test "a reload brings the dinner back, paused" {
   wait(3s)
   expect text_of(tab, ".now, #bowl, #aloft, .route, .contents") == before
   expect tab.is_visible("Carry on")
+}
+
+test "an order that's given while the dinner is paused is saved" {
+  tab = sit_down()
+  tab.click("Buy a ship · 500")
+  tab.reload()
+  expect text_of(tab, "#bowl, .name") == "200 | Peppercorn | Caraway"
+}
+
+test "replaying a dinner saves a fresh one with the same seed, and keeps the score" {
+  tab = resume(Journal { seed: 3, tick: 4795 })
+  tab.click("Carry on")
+  wait(1s)
+  tab.click("Replay this dinner")
+  saved = tab.stored(:local, "dinner") else panic("nothing was saved")
+  expect json.decode<Journal>(saved) == Journal { seed: 3 }
+  expect tab.stored(:local, "best score") == "700"
 }
 
 test "a save that can't be read gives a fresh dinner" {

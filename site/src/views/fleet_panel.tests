@@ -1,5 +1,6 @@
 import test_tabs { becomes_true, in_row, wait }
-import ../playing { dish, sail, sit_down, text_of }
+import ../playing { dish, resume, sail, sit_down, text_of }
+import ../rules/journal { Given, Journal }
 
 with test_tabs
 
@@ -36,6 +37,20 @@ test "banked takings pay for a refit, and the ship then carries on" {
   tab.click("Refit · 800")
   expect text_of(tab, "#bowl") == "40" and text_of(tab, ".contents") == "8 crumbs (8/16)"
   expect becomes_true(5s, () => tab.is_visible("Bound for Butterwick"))
+}
+
+test "a card's buttons are for its own ship, whichever is selected" {
+  orders = [
+    Given { tick: 0, order: :set_route(0, [:salt, :soup, :bread, :sugar]) },
+    Given { tick: 1100, order: :buy_ship },
+  ]
+  tab = resume(Journal { seed: 1, tick: 1100, orders })
+  tab.click("Caraway")
+  expect text_of(tab, ".doing") == "At Saltcombe | Needs a route"
+  tab.click(in_row("Peppercorn", "Bank"))
+  tab.click(in_row("Peppercorn", "Refit · 800"))
+  expect text_of(tab, ".doing") == "Bound for Sugar Bowl | Needs a route"
+  expect text_of(tab, ".contents").ends_with("(8/16) | Empty, holds 8")
 }
 
 test "a recalled fleet stays home until its routes are resumed" {

@@ -56,3 +56,17 @@ test "takings that are brought in too late are listed, and don't count" {
   expect text_of(tab, "#score") == "504 grains in the Sugar Bowl"
   expect aloft != "0" and text_of(tab, "dialog div:nth-child(3) > dd") == aloft
 }
+
+test "cargo that was lost with a warehouse is listed, and doesn't count" {
+  orders = [
+    Given { tick: 0, order: :build_warehouse(:soup) },
+    Given { tick: 0, order: :stockpile(:soup, :soup) },
+    Given { tick: 0, order: :set_route(0, [:soup, :sugar]) },
+    Given { tick: 100, order: :recall },
+  ]
+  tab = resume(Journal { seed: 1, tick: 4800, orders })
+
+  // The warehouse cost 400, and its one load of soup cost 10 to 17 a crumb.
+  expect text_of(tab, "#score") == "192 grains in the Sugar Bowl"
+  expect text_of(tab, "dialog div:nth-child(2) > dd") == "8 crumbs"
+}
