@@ -114,11 +114,7 @@ fn draw_on_warehouse(edit port: Port, edit hold: Hold, edit cash: Int, outlook: 
   if port.warehouse is none or port.warehouse?.stockpiling is not none { return [] }
   var moves: Moves = []
   for good in port.dish.wanted() {
-    invariant books(port, hold, cash) == old books(port, hold, cash)
-
     for _ in 0..min(hold.capacity, port.stall(good).bid - good.home_price) {
-      invariant books(port, hold, cash) == old books(port, hold, cash)
-
       if port.sell_stored(good, edit cash) {
         port.delivered += 1
         moves.push(:delivered_from_warehouse(good))

@@ -238,8 +238,6 @@ fn serve(course: Course, edit ports: Ports, evening: Evening) {
       ports.has(it) == ((old ports).has(it) or dishes[..at].has(it))
     }
 
-    invariant are_kept_or_new(ports, old ports)
-
     if not ports.has(dish) {
       ports[dish] = Port(dish, evening.place_of(dish, F64(course.starts_at())))
     }

@@ -51,10 +51,6 @@ pub proof fn trade_is_fair(
 
   prove every good: Good {
     sold_out_price(good, port_after, hold_after) == sold_out_price(good, port, hold)
-  } by {
-    prove books(port, hold, cash).sold_out_prices[Int(good)] == sold_out_price(good, port, hold)
-    prove books(port_after, hold_after, cash_after).sold_out_prices[Int(good)]
-      == sold_out_price(good, port_after, hold_after)
   }
 
   if has_kept_cargo { dearer_climbs_cost_more(port, port_after) }

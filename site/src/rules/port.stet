@@ -109,8 +109,6 @@ pub proof fn dearer_climbs_cost_more(cheap: Port, dear: Port) {
   require every good: Good { cheap.stall(good).bid <= dear.stall(good).bid }
   claim cheap.twice_the_climbs() <= dear.twice_the_climbs()
 
-  prove every i, good in Good.all { Int(good) == i and cheap.stalls[i].bid <= dear.stalls[i].bid }
-
   compare_climbs(cheap.stalls, dear.stalls)
 }
 
@@ -119,8 +117,5 @@ proof fn compare_climbs(low: [Stall], high: [Stall]) {
   claim low.sum(stall => twice_the_climb(stall.bid))
     <= high.sum(stall => twice_the_climb(stall.bid))
 
-  if low.size > 0 {
-    prove twice_the_climb(low[0].bid) <= twice_the_climb(high[0].bid)
-    compare_climbs(low[1..], high[1..])
-  }
+  if low.size > 0 { compare_climbs(low[1..], high[1..]) }
 }
