@@ -24,7 +24,12 @@ fn audit_flights(before: Game, after: Game) {
 
   for i, ship in before.ships {
     (start, end) = (ship.voyage, after.ships[i].voyage)
-    if start.motion != :flying and after.ports.has(start.port) { continue }
+    if start.motion != :flying and after.ports.has(start.port) {
+      expect end.place == after.ports[start.port].place
+      expect end.port == start.port or end.motion == :flying
+      continue
+    }
+
     harbor = after.ports[end.port].place
     distance = gap(start.place, harbor)
     flown = min(distance, speed_of(ship.hull))

@@ -61,6 +61,7 @@ pub spec fn Voyage.has_only_turned(self, before: Voyage) -> Bool {
 pub spec fn Voyage.is_a_tick_after(self, before: Voyage, ports: Ports, speed: F64) -> Bool {
   if before.motion != :flying and ports.has(before.port) {
     return identical(@place, ports[before.port].place)
+      and (@motion == :flying or @port == before.port)
   }
 
   ports.has(@port)
