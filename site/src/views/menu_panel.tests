@@ -1,5 +1,7 @@
-import test_tabs
+import test_tabs { css }
 import ../playing { sit_down, text_of }
+import ../rules/game { Game }
+import ../rules/menu { Good }
 
 with test_tabs
 
@@ -19,4 +21,19 @@ test "goods whose makers are still to come aren't starred" {
   expect text_of(tab, ".scarce") == "soup 150 ★"
   tab.click("Cream of tomato soup")
   expect text_of(tab, ".scarce") == ""
+}
+
+test "a good is starred just if a dinner has had it for sale, and no longer does" {
+  tab = sit_down()
+  tab.click("Menu")
+  var dinner = Game(1), sold_so_far = List<Good>()
+  for course in Course.all {
+    dinner.run_until(course.starts_at())
+    for_sale = dinner.goods_on_hand()
+    sold_so_far += for_sale
+    wants = menu.served_with(course).flat_map(dish => menu.wants(dish))
+    gone = wants.filter(((good, _)) => sold_so_far.has(good) and not for_sale.has(good))
+    tab.click(billing(course))
+    expect tab.texts(css(".scarce")) == gone.map(((good, price)) => "{good.name} {price} ★")
+  }
 }
