@@ -73,7 +73,7 @@ fn on_warehouses(game: Game) -> Advice? {
 
     good = warehouse.stockpiling else continue
     buyer = menu.served_with(game.course()).first_where(it => it.is_buyer_of(good)) else continue
-    if good.is_scarce_during(game.course()) {
+    if good.is_gone_by(game.course()) {
       return Advice {
         headline: "{buyer.town} is begging for {good.name}",
         detail: "Open your warehouse at {dish.town}, and route a ship between the two.",

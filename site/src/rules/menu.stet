@@ -99,3 +99,8 @@ pub fn dishes_during(course: Course) -> List<Dish> {
 pub fn Good.is_scarce_during(self, course: Course) -> Bool {
   not dishes_during(course).any(dish => dish.makes == self)
 }
+
+// Only these are worth stockpiling. Other scarce goods can't be had until their makers come.
+pub fn Good.is_gone_by(self, course: Course) -> Bool {
+  Dish.all.all(dish => dish.makes != self or Int(dish.last) < Int(course))
+}

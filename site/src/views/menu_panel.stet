@@ -35,10 +35,10 @@ view Bill(course: Course) {
         if dish.makes is some(good) { " sells " <Emblem good={good}/> "{good.name}, and" }
         " wants "
         for (good, price) in menu.wants(dish) key good {
-          is_scarce = good.is_scarce_during(course)
-          <span class="want" class.scarce={is_scarce}>
+          is_gone = good.is_gone_by(course)
+          <span class="want" class.scarce={is_gone}>
             <Emblem good={good}/>"{good.name} {price}"
-            if is_scarce { " ★" }
+            if is_gone { " ★" }
           </span>
           " "
         }
