@@ -37,3 +37,16 @@ test "a good is starred just if a dinner has had it for sale, and no longer does
     expect tab.texts(css(".scarce")) == gone.map(((good, price)) => "{good.name} {price} ★")
   }
 }
+
+test "each dish's line says what it sells and wants, or that it's the bank" {
+  tab = sit_down()
+  tab.click("Menu")
+  tab.click("Cream of tomato soup")
+  expect tab.texts(css(".menu-card li")) == [
+    "Sugar Bowl banks your takings",
+    "Breadford sells crumbs, and wants butter 44 soup 38",
+    "Butterwick sells butter, and wants salt 36 crumbs 28",
+    "Saltcombe sells salt, and wants soup 34 cress 48",
+    "Soupthampton sells soup, and wants salt 48 crumbs 40",
+  ]
+}
