@@ -50,3 +50,14 @@ test "each dish's line says what it sells and wants, or that it's the bank" {
     "Soupthampton sells soup, and wants salt 48 crumbs 40",
   ]
 }
+
+test "a line says that a dish sells or wants something just if it does" {
+  tab = sit_down()
+  tab.click("Menu")
+  for course in Course.all {
+    tab.click(billing(course))
+    said = tab.texts(css(".menu-card li")).map(it => (it.contains("sells"), it.contains("wants")))
+    expect said
+      == menu.served_with(course).map(dish => (dish.makes is not none, dish.wanted().size > 0))
+  }
+}
