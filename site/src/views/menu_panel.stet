@@ -33,7 +33,7 @@ view Bill(course: Course) {
       <li>
         <strong>{dish.town}</strong>
         if dish.makes is some(good) { " sells " <Emblem good={good}/> "{good.name}, and" }
-        " wants "
+        if dish == :sugar { " banks your takings" } else { " wants " }
         for (good, price) in menu.wants(dish) key good {
           is_gone = good.is_gone_by(course)
           <span class="want" class.scarce={is_gone}>
