@@ -30,3 +30,25 @@ test "a stockpile is pointed out when its buyer comes, and again before it's los
   expect for_game(game).remedy == :give("Open it", :open_warehouse(:butter))
   expect advice_at(edit game, 3300).headline == "Butterwick is about to be cleared"
 }
+
+test "a warehouse isn't pointed out for a good that it never got" {
+  var game = Game(1)
+  expect game.obey(:build_warehouse(:butter)) and game.obey(:stockpile(:butter, :crumbs))
+  expect game.obey(:set_route(0, [:bread, :butter]))
+  while game.ports[:butter].stored(:crumbs) == 0 { game.step() }
+  expect game.obey(:stockpile(:butter, :soup)) and game.obey(:set_route(0, [:salt, :sugar]))
+  expect advice_at(edit game, 2401).headline == "Peppercorn needs a route"
+}
+
+test "a warehouse on the buyer's own plate needs only a ship to call there" {
+  var game = Game(1)
+  game.run_until(3400)
+  expect game.obey(:set_route(0, [:bread, :salad]))
+  while game.ships[0].hold.total() == 0 { game.step() }
+  expect game.obey(:recall)
+  game.run_until(3600)
+  expect game.obey(:build_warehouse(:cheese)) and game.obey(:stockpile(:cheese, :crumbs))
+  expect game.obey(:set_route(0, [:cheese, :berries]))
+  while game.ports[:cheese].stored(:crumbs) == 0 { game.step() }
+  expect for_game(game).detail == "Open your warehouse at Cheeseter, and route a ship there."
+}
