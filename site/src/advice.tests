@@ -1,3 +1,7 @@
+import ./rules/game { with_warehouse }
+import ./rules/port { Warehouse }
+import ./rules/ship { laden }
+
 fn advice_at(edit game: Game, tick: Int) -> Advice {
   game.run_until(tick)
   for_game(game)
@@ -51,4 +55,27 @@ test "a warehouse on the buyer's own plate needs only a ship to call there" {
   expect game.obey(:set_route(0, [:cheese, :berries]))
   while game.ports[:cheese].stored(:crumbs) == 0 { game.step() }
   expect for_game(game).detail == "Open your warehouse at Cheeseter, and route a ship there."
+}
+
+test "a stockpile is pointed out just if it holds something that a buyer can't get elsewhere" {
+  var game = Game(1)
+  game.run_until(each(1201, 2401, 3601))
+  unsold = Good.all.filter(good => not game.goods_on_hand().has(good))
+  newcomers = menu.served_with(game.course())
+  for site in game.dishes().filter(dish => dish != :sugar) {
+    for held in [Good.crumbs, :butter, :salt, :soup] {
+      for ordered in Good.all {
+        warehouse = Warehouse { stock: laden(:skiff, [(held, 1)]).hold, stockpiling: ordered }
+        said = for_game(with_warehouse(game, site, warehouse))
+        buyer = newcomers.first_where(dish => dish.is_buyer_of(held))
+        if held == ordered and unsold.has(held) and buyer is some(dish) {
+          expect said.headline == "{dish.town} is begging for {held.name}"
+          expect said.detail.contains("between") == (dish != site)
+          expect said.remedy == :give("Open it", :open_warehouse(site))
+        } else {
+          expect said.headline == "Peppercorn needs a route"
+        }
+      }
+    }
+  }
 }

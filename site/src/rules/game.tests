@@ -8,6 +8,11 @@ fn sailing(route: [Dish]) -> Game {
 
 pub fn rich_game(bowl: Size) -> Game { Game { ..Game(1), bowl } }
 
+pub fn with_warehouse(take game: Game, dish: Dish, take warehouse: Warehouse) -> Game {
+  game.ports[dish].warehouse = warehouse
+  game
+}
+
 // Sails three laps in the real game, with the diners and the other ships taken away. Returns the
 // port of each call, as it was before and after. This is the model for a route's summary.
 pub fn calls_in_three_laps(route: [Dish], ship: Ship, dinner: Game) -> List<(Port, Port)> {
