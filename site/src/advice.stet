@@ -73,10 +73,11 @@ fn on_warehouses(game: Game) -> Advice? {
 
     good = warehouse.stockpiling else continue
     buyer = menu.served_with(game.course()).first_where(it => it.is_buyer_of(good)) else continue
-    if good.is_gone_by(game.course()) {
+    if good.is_gone_by(game.course()) and port.stored(good) > 0 {
+      route = if buyer == dish { "there" } else { "between the two" }
       return Advice {
         headline: "{buyer.town} is begging for {good.name}",
-        detail: "Open your warehouse at {dish.town}, and route a ship between the two.",
+        detail: "Open your warehouse at {dish.town}, and route a ship {route}.",
         remedy: opening,
       }
     }
