@@ -1,5 +1,5 @@
 import json
-import test_tabs { becomes_true, open_blank_tab, wait }
+import test_tabs { becomes_true, open_blank_tab, open_tab, wait }
 import ./playing { resume, sail, sit_down, text_of }
 
 with test_tabs
@@ -83,4 +83,18 @@ test "a new course selects a ship that it has left idle" {
   expect text_of(tab, ".now, .selected .name") == "Fish 2:00 | Caraway"
   tab.click("Route Caraway")
   expect tab.is_visible("Route for Caraway")
+}
+
+test "a tab that was left open doesn't wipe out what was played in another" {
+  left_open = resume(Journal { seed: 1, tick: 100 })
+  other = open_tab("/")
+  other.set_frame_rate(4)
+  other.click("Buy a ship · 500")
+  sail(other, "Butterwick", "Breadford")
+  other.close()
+  left_open.press("escape")
+  left_open.click("Carry on")
+  wait(2s)
+  left_open.reload()
+  expect text_of(left_open, ".name, .route") == "Peppercorn |  | Caraway | Butterwick → Breadford"
 }
