@@ -1,5 +1,5 @@
 import json
-import test_tabs { becomes_true, open_blank_tab, open_tab, wait }
+import test_tabs { BrowserTab, becomes_true, open_blank_tab, open_tab, wait }
 import ./playing { resume, sail, sit_down, text_of }
 
 with test_tabs
@@ -28,8 +28,7 @@ test "replaying a dinner saves a fresh one with the same seed, and keeps the sco
   tab.click("Carry on")
   wait(1s)
   tab.click("Replay this dinner")
-  saved = tab.stored(:local, "dinner") else panic("nothing was saved")
-  expect json.decode<Journal>(saved) == Journal { seed: 3 }
+  expect saved_in(tab) == Journal { seed: 3 }
   expect tab.stored(:local, "best score") == "700"
 }
 
@@ -97,4 +96,26 @@ test "a tab that was left open doesn't wipe out what was played in another" {
   wait(2s)
   left_open.reload()
   expect text_of(left_open, ".name, .route") == "Peppercorn |  | Caraway | Butterwick → Breadford"
+}
+
+// A tab that the browser has put to sleep may not hear of a save.
+test "whatever a tab was doing or does next, it only adds to what another has saved" {
+  is_heard = each(true, false)
+  (before, after) = each(("n", "b"), ("r", "p"), ("p", "b"))
+  tab = resume(Journal { seed: 1, tick: 100 })
+  tab.press(before)
+  theirs = Journal { seed: 2, tick: 300, orders: [Given { tick: 200, order: :buy_ship }] }
+  tab.store(:local, "dinner", json.encode(theirs), is_heard: is_heard)
+  for _ in 0..2 {
+    for key in ["escape", after] { tab.press(key) }
+    wait(1500ms)
+    saved = saved_in(tab)
+    expect saved.seed == 2 and saved.tick >= 300 and saved.orders.first() == theirs.orders[0]
+  }
+
+  expect saved_in(tab) != theirs
+}
+
+fn saved_in(tab: BrowserTab) -> Journal {
+  json.decode<Journal>(tab.stored(:local, "dinner") else panic("nothing was saved"))
 }
