@@ -4,6 +4,7 @@ import ./keys
 import ./session
 import ./views/board { Board }
 import ./views/helm_bar { HelmBar }
+import ./views/other_tab { OtherTab }
 import ./views/reckoning { Reckoning }
 import ./views/side_bar { SideBar }
 import ./views/top_bar { TopBar }
@@ -15,7 +16,13 @@ view Page() {
     <Board/>
     <HelmBar/>
     <SideBar/>
-    if session.shows_help { <Welcome/> } else if session.shows_reckoning { <Reckoning/> }
+    if session.is_behind {
+      <OtherTab/>
+    } else if session.shows_help {
+      <Welcome/>
+    } else if session.shows_reckoning {
+      <Reckoning/>
+    }
     <dialog.ConfirmDialog/>
     <tooltips.Tooltips/>
   </main>

@@ -15,12 +15,15 @@ const longest_frame_ms = 250.0
 // Everyone's first dinner is the same one.
 const first_dinner = Journal { seed: 1 }
 
-live saved_dinner = storage.slot("dinner", first_dinner)
+live saved_dinner = storage.slot("dinner", first_dinner, on.outside_change: heed_other_tab())
 live saved_best = storage.slot("best score", 0)
 
 // Each tab has its own journal, so that two tabs never mix their orders into one.
 var journal = @saved_dinner.value
 pub var game = @journal.replay()
+
+// Once another tab has saved, this one neither runs nor saves until it has caught up.
+pub var is_behind = false
 
 pub var shows_help = @journal == first_dinner and @saved_best.value == 0
 pub var shows_reckoning = @game.is_over()
@@ -30,21 +33,34 @@ pub var speed = 1
 // How much of the next tick has gone by.
 var fraction = 0.0
 
-pub live is_running = not (@is_paused or @shows_help or helm.draft is not none or @game.is_over())
+live is_waiting = @is_paused or @shows_help or @is_behind or helm.draft is not none
+pub live is_running = not (@is_waiting or @game.is_over())
 pub live time = F64(@game.tick) + @fraction
 pub live seed = @journal.seed
 pub live best_score = max(@saved_best.value, if @game.is_over() { @game.bowl } else { 0 })
 
 pub fn start(new_seed: Int) {
+  load(Journal { seed: new_seed })
+  save()
+}
+
+// If the save has only been erased or damaged, this tab's dinner is still the latest.
+fn heed_other_tab() { @is_behind = @saved_dinner.found is not none }
+
+pub fn catch_up() {
+  load(@saved_dinner.value)
+  @is_behind = false
+}
+
+fn load(take dinner: Journal) {
   helm.reset()
-  @journal = Journal { seed: new_seed }
-  @game = Game(new_seed)
+  @game = dinner.replay()
+  @journal = dinner
   @fraction = 0.0
   @speed = 1
   @is_paused = true
   @shows_help = false
-  @shows_reckoning = false
-  save()
+  @shows_reckoning = @game.is_over()
 }
 
 pub fn show_help(is_shown: Bool) { @shows_help = is_shown }
@@ -59,6 +75,9 @@ pub fn give(order: Order) -> ignorable Bool {
 }
 
 fn save() {
+  // A tab that was asleep may not have heard of another's save.
+  @saved_dinner.read_again()
+  if @is_behind { return }
   @journal.tick = @game.tick
   @saved_dinner.set(@journal)
 }

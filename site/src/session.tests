@@ -57,16 +57,33 @@ test "a worse dinner leaves the best score alone" {
   expect text_of(tab, "dialog dd").ends_with("| 5,000")
 }
 
-test "two tabs each play their own dinner, and the one that saved last is kept whole" {
+test "two tabs take turns at one dinner, and neither's orders are lost" {
   (first, second) = (sit_down(), sit_down())
   first.click("Buy a ship · 500")
   sail(first, "Saltcombe", "Soupthampton")
+  second.click("Pick it up here")
   sail(second, "Butterwick", "Breadford")
   wait(2s)
+  expect first.is_visible("The dinner has moved on") and text_of(first, ".now") == "Soup 2:00"
   first.close()
-  wait(2s)
   second.reload()
-  expect text_of(second, ".name, .route") == "Peppercorn | Butterwick → Breadford"
+  expect text_of(second, ".name, .route")
+    == "Peppercorn | Butterwick → Breadford | Caraway | Saltcombe → Soupthampton"
+}
+
+test "a save that's erased, damaged or can't be replaced doesn't set the dinner back" {
+  tab = resume(Journal { seed: 1, tick: 100 })
+  match each(0..3) {
+    0 => tab.store(:local, "dinner", none)
+    1 => tab.store(:local, "dinner", "soup stain")
+    else => tab.set_storage_full(true)
+  }
+
+  tab.click("Call all home")
+  tab.click("Carry on")
+  wait(2500ms)
+  expect text_of(tab, ".now, .doing") == "Soup 1:48 | Home"
+  expect not tab.is_visible("The dinner has moved on")
 }
 
 test "a new course selects a ship that it has left idle" {
