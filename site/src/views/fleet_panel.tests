@@ -1,4 +1,4 @@
-import test_tabs { becomes_true, in_row, wait }
+import test_tabs { BrowserTab, becomes_true, in_row, wait }
 import ../playing { dish, resume, sail, sit_down, text_of }
 import ../rules/journal { Given, Journal }
 
@@ -63,4 +63,22 @@ test "a recalled fleet stays home until its routes are resumed" {
   tab.click("Resume routes")
   wait(250ms)
   expect text_of(tab, ".doing") == "Bound for Butterwick"
+}
+
+// The bowl has 5,960, which is enough to buy anything twice.
+fn resume_rich() -> BrowserTab {
+  orders = [
+    Given { tick: 0, order: :set_route(0, [:salt, :soup, :bread, :sugar]) },
+    Given { tick: 1200, order: :set_route(0, [:lemons, :fish, :salad, :sugar]) },
+  ]
+  resume(Journal { seed: 1, tick: 2300, orders })
+}
+
+test "a double click refits a ship once, and another click refits it again" {
+  tab = resume_rich()
+  tab.double_click("Refit · 800")
+  expect text_of(tab, "#bowl, .contents") == "5,160 | 8 cress (8/16)"
+  wait(1s)
+  tab.click("Refit · 2,000")
+  expect text_of(tab, "#bowl, .contents") == "3,160 | 8 cress (8/30)"
 }
