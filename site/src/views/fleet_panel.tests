@@ -82,3 +82,15 @@ test "a double click refits a ship once, and another click refits it again" {
   tab.click("Refit · 2,000")
   expect text_of(tab, "#bowl, .contents") == "3,160 | 8 cress (8/30)"
 }
+
+test "a double click takes just the price on the button, whatever is bought" {
+  (section, button, price) = each(
+    ("Fleet", "Buy a ship · 500", 500),
+    ("Fleet", "Refit · 800", 800),
+    ("Warehouses", in_row("Breadford", "Build · 400"), 400),
+  )
+  tab = resume_rich()
+  tab.click(section)
+  tab.double_click(button)
+  expect text_of(tab, "#bowl") == (5960 - price).with_commas()
+}
