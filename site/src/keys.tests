@@ -33,3 +33,15 @@ test "the key for banking turns only the selected ship" {
   tab.press("b")
   expect text_of(tab, ".doing") == "At Sugar Bowl | Bound for Sugar Bowl"
 }
+
+test "the keyboard can find out what a refit does before it's affordable, and what Aloft means" {
+  tab = sit_down()
+  tab.focus("New route")
+  for _ in 0..2 { tab.press("tab") }
+  wait(1s)
+  expect text_of(tab, "[role=tooltip]") == "Walnut brig: holds 16, and flies a little slower"
+  tab.focus("Pause")
+  for _ in 0..2 { tab.press("shift+tab") }
+  wait(1s)
+  expect text_of(tab, "[role=tooltip]").starts_with("Takings that your ships haven't brought")
+}
