@@ -1,4 +1,4 @@
-import test_tabs { wait }
+import test_tabs { css, wait }
 import ./playing { dish, resume_with_two_ships, sail, sit_down, text_of }
 
 with test_tabs
@@ -44,4 +44,17 @@ test "the keyboard can find out what a refit does before it's affordable, and wh
   for _ in 0..2 { tab.press("shift+tab") }
   wait(1s)
   expect text_of(tab, "[role=tooltip]").starts_with("Takings that your ships haven't brought")
+}
+
+test "Tab reaches everything that has a tip" {
+  tab = sit_down()
+  tab.click(each("Fleet", "Trades", "Warehouses", "Menu", "Log"))
+  var reached = Set<Text>()
+  for _ in 0..50 {
+    tab.press("tab")
+    if tab.count(css(":focus")) == 0 { continue }
+    if tab.attribute(css(":focus"), "data-tip") is some(tip) { reached.add(tip) }
+  }
+
+  expect reached.size == tab.count(css("[data-tip]"))
 }
