@@ -32,7 +32,7 @@ body {
 button:not(.primary, .danger, .plain, .link, .ghost, [role="tab"], .segmented *, th *, .helm li *) {
   background-color: #f5d9b022;
 
-  &:hover:enabled { background-color: #f5d9b03a }
+  &:hover:enabled:not([aria-disabled="true"]) { background-color: #f5d9b03a }
 }
 
 .emblem { display: inline-block; width: 1.2em; margin-right: 0.2em; vertical-align: -0.25em }

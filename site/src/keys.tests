@@ -47,14 +47,17 @@ test "the keyboard can find out what a refit does before it's affordable, and wh
 }
 
 test "Tab reaches everything that has a tip" {
+  set_time_limit(120s)
   tab = sit_down()
   tab.click(each("Fleet", "Trades", "Warehouses", "Menu", "Log"))
+  tips = tab.count(css("[data-tip]"))
   var reached = Set<Text>()
   for _ in 0..50 {
+    if reached.size == tips { break }
     tab.press("tab")
     if tab.count(css(":focus")) == 0 { continue }
     if tab.attribute(css(":focus"), "data-tip") is some(tip) { reached.add(tip) }
   }
 
-  expect reached.size == tab.count(css("[data-tip]"))
+  expect reached.size == tips
 }

@@ -34,6 +34,7 @@ view RecallButtons() {
 view ShipCard(index: Int) {
   ship = session.game.ships.get(index) else return
   is_selected = index == helm.ship
+  can_bank = ship.strongbox > 0 and ship.voyage.port != :sugar
 
   <li class="ship" class.selected={is_selected} style.--ship={fleet.color_of(index)}>
     <div class="line">
@@ -54,8 +55,8 @@ view ShipCard(index: Int) {
       <button
         class="small"
         data-tip="Fly the takings to the Sugar Bowl, and then carry on"
-        disabled={ship.strongbox == 0 or ship.voyage.port == :sugar}
-        on.click={session.give(:bank(index))}
+        aria-disabled={not can_bank}
+        on.click={if can_bank { session.give(:bank(index)) }}
       >
         "Bank"
       </button>

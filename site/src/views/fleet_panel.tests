@@ -94,3 +94,14 @@ test "a double click takes just the price on the button, whatever is bought" {
   tab.double_click(button)
   expect text_of(tab, "#bowl") == (5960 - price).with_commas()
 }
+
+test "a button that's dimmed does nothing, though it takes the focus" {
+  tab = sit_down()
+  sail(tab, "Butterwick", "Breadford")
+  for button in ["Bank", "Refit · 800"] {
+    tab.focus(button)
+    tab.press("enter")
+  }
+
+  expect text_of(tab, "#bowl, .doing, .contents") == "700 | Bound for Butterwick | Empty, holds 8"
+}

@@ -6,7 +6,8 @@ import ../session
 pub view Purchase(order: Order, label: Str, on.bought, ...button) {
   price = order.price_in(session.game) else return
   <button
-    disabled={price > session.game.bowl}
+    // Unlike `disabled`, this lets the keyboard reach the button's tip. The game refuses the order.
+    aria-disabled={price > session.game.bowl}
     on.click={if event.click_count < 2 and session.give(order) { on.bought() }}
     ...
   >

@@ -8,11 +8,11 @@ pub view TopBar() {
     <h1>"Merchants " <small>"of the"</small> " Tablecloth"</h1>
     <Courses/>
     <dl>
-      <div data-tip="Takings that your ships haven't brought to the Sugar Bowl yet">
+      <div tabindex="0" data-tip="Takings that your ships haven't brought to the Sugar Bowl yet">
         <dt>"Aloft"</dt>
         <dd id="aloft">{session.game.sugar_aloft().with_commas()}</dd>
       </div>
-      <div data-tip="Grains of sugar to spend, and your score at coffee">
+      <div tabindex="0" data-tip="Grains of sugar to spend, and your score at coffee">
         <dt>"Sugar Bowl"</dt>
         <dd id="bowl">{session.game.bowl.with_commas()}</dd>
       </div>
