@@ -112,6 +112,12 @@ pub fn Game.obey(edit self, order: Order) -> Bool {
   claim @ships.size == old @ships.size + (if result and order == :buy_ship { 1 } else { 0 })
   claim every i, before in old @ships { order.is_for_ship(i) or identical(@ships[i], before) }
 
+  // It does nothing else to them, and nothing to any port but its own.
+  claim every i, before in old @ships { order.has_left_the_rest(before, @ships[i]) }
+  claim every dish, before in old @ports {
+    order.is_for_port(dish) or identical(@ports[dish], before)
+  }
+
   // No order changes the time, a price or what's in a warehouse, or takes a warehouse away.
   claim @tick == old @tick
   claim every dish, before in old @ports {

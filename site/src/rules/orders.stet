@@ -1,6 +1,7 @@
 // Everything that the player can do, what it costs, and when it's allowed.
 import ./game { Game, ship_names }
 import ./menu { Dish, Good }
+import ./ship { Ship }
 
 pub const warehouse_price = 400
 
@@ -44,12 +45,31 @@ pub spec fn Order.is_for_ship(self, index: Int) -> Bool {
   }
 }
 
+pub spec fn Order.is_for_port(self, dish: Dish) -> Bool {
+  match self {
+    :build_warehouse(it) | :stockpile(it, _) | :open_warehouse(it) => it == dish
+    else => false
+  }
+}
+
+// What an order has to leave as it was, even on a ship that it's for.
+pub spec fn Order.has_left_the_rest(self, before: Ship, after: Ship) -> Bool {
+  (was, now) = (before.voyage, after.voyage)
+  (self is :refit(_) or after.hull == before.hull)
+    and (self is :set_route(_, _) or now.has_route_of(was))
+    and (self is :set_route(_, _) | :recall | :resume or now.is_recalled == was.is_recalled)
+    and (self is :set_route(_, _) | :recall | :bank(_)
+      or (now.port, now.motion) == (was.port, was.motion))
+}
+
 pub spec fn Order.was_carried_out(self, before: Game, after: Game) -> Bool {
   match self {
     :buy_ship => after.ships.last() is some(ship)
       and ship.voyage.is_home()
       and identical(ship.voyage.place, after.ports[:sugar].place)
       and ship.hold.total() == 0
+      and ship.hull == :skiff
+      and ship.voyage.route.is_empty()
     :refit(index) =>
       before.ships.get(index) is some(ship) and after.ships.get(index)?.hull == ship.hull.larger()
     :set_route(index, stops) => after.ships.get(index)?.voyage is some(voyage)

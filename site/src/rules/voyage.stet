@@ -56,6 +56,11 @@ pub spec fn Voyage.has_only_turned(self, before: Voyage) -> Bool {
     and (@motion == :flying or (@port == before.port and @motion == before.motion))
 }
 
+// It has the same stops, and the same one is due next.
+pub spec fn Voyage.has_route_of(self, before: Voyage) -> Bool {
+  @route == before.route and @next == before.next
+}
+
 // In one tick, a docked ship goes where its dish goes. Any other, even one whose dish has just been
 // cleared from under it, flies toward its port, and can dock only once it's there.
 pub spec fn Voyage.is_a_tick_after(self, before: Voyage, ports: Ports, speed: F64) -> Bool {
