@@ -173,12 +173,32 @@ pub fn Game.step(edit self) {
     @has_warehouse(dish) == ((old self).has_warehouse(dish) and dish.is_on_table_at(@tick))
   }
 
+  // Until then it keeps its instructions, and its stock too unless a ship is there.
+  claim every dish: Dish {
+    if @has_warehouse(dish) { @keeps_warehouse_of(old self, dish) }
+  }
+
   if @is_over() { return }
   @follow_menu()
   @heed_diners()
   if @tick % clock.ticks_per_second == 0 { @recover_prices() }
+  prove every dish: Dish {
+    identical(
+      @warehouse_at(dish),
+      if dish.is_on_table_at(@tick) { (old self).warehouse_at(dish) } else { none },
+    )
+  }
+
   @sail_fleet()
   prove @has_flown_from(old @ships)
+  prove every dish: Dish {
+    @has_warehouse(dish) == ((old self).has_warehouse(dish) and dish.is_on_table_at(@tick))
+  }
+
+  prove every dish: Dish {
+    if @has_warehouse(dish) { @keeps_warehouse_of(old self, dish) }
+  }
+
   if @is_over() { @pour_coffee() }
 }
 
@@ -284,7 +304,18 @@ fn remove_ports(leaving: [Dish], edit ports: Ports, edit ships: List<Ship>) {
 }
 
 spec fn Game.has_warehouses_of(self, before: Game) -> Bool {
-  every dish: Dish { @has_warehouse(dish) == before.has_warehouse(dish) }
+  every dish: Dish { identical(@warehouse_at(dish), before.warehouse_at(dish)) }
+}
+
+spec fn Game.warehouse_at(self, dish: Dish) -> Warehouse? { @ports.get(dish)?.warehouse }
+
+spec fn Game.keeps_warehouse_of(self, before: Game, dish: Dish) -> Bool {
+  opaque
+
+  (was, now) = (before.warehouse_at(dish), @warehouse_at(dish))
+  (now is none) == (was is none)
+    and now?.stockpiling == was?.stockpiling
+    and (identical(now, was) or any ship in @ships { ship.voyage.is_at(dish) })
 }
 
 fn Game.heed_diners(edit self) {
@@ -320,7 +351,7 @@ spec fn Game.has_flown_from(self, before: [Ship]) -> Bool {
 
 fn Game.sail_fleet(edit self) {
   claim @has_flown_from(old @ships)
-  claim @has_warehouses_of(old self)
+  claim every dish: Dish { @keeps_warehouse_of(old self, dish) }
   claim @bowl <= old @bowl or @has_ship_home()
   claim @bowl - old @bowl == @paid_in() - old @paid_in()
   claim @ships.size == old @ships.size
@@ -328,6 +359,10 @@ fn Game.sail_fleet(edit self) {
 
   for index in 0..@ships.size {
     invariant @bowl <= old @bowl or any i in 0..index { @ships[i].voyage.is_home() }
+    invariant every dish: Dish {
+      identical(@warehouse_at(dish), (old self).warehouse_at(dish))
+        or any i in 0..index { @ships[i].voyage.is_at(dish) }
+    }
 
     @sail(index)
   }
@@ -344,6 +379,8 @@ fn Game.sail(edit self, index: Int) {
   claim @ships[index].has_traded_only_in_port(before)
   claim @ships[index].voyage.is_a_tick_after(before.voyage, @ports, before.hull.speed)
 
+  claim @ships[index].voyage.is_at(dish) or identical(@ports[dish], (old @ports)[dish])
+
   // No other ship or port is touched.
   claim every i, ship in @ships { i == index or identical(ship, (old @ships)[i]) }
   claim every other: Dish {
@@ -358,7 +395,8 @@ fn Game.sail(edit self, index: Int) {
 }
 
 fn Game.pour_coffee(edit self) {
-  claim @has_warehouses_of(old self)
+  claim every dish: Dish { @has_warehouse(dish) == (old self).has_warehouse(dish) }
+  claim every dish: Dish { @keeps_warehouse_of(old self, dish) }
   claim if old @has_ship_home() { @has_ship_home() } else { @bowl == old @bowl }
   claim @bowl - old @bowl == @paid_in() - old @paid_in()
   claim @ships.size == old @ships.size
@@ -373,4 +411,11 @@ fn Game.pour_coffee(edit self) {
   for edit ship in @ships {
     if ship.voyage.is_home() { ship.sell_up(edit @ports[:sugar], edit @bowl) }
   }
+
+  prove every dish: Dish {
+    dish == :sugar or identical(@warehouse_at(dish), (old self).warehouse_at(dish))
+  }
+
+  prove @warehouse_at(:sugar)?.stockpiling == (old self).warehouse_at(:sugar)?.stockpiling
+  prove @has_ship_home() or identical(@warehouse_at(:sugar), (old self).warehouse_at(:sugar))
 }

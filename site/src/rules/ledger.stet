@@ -7,13 +7,19 @@ import ./port { Port, dearer_climbs_cost_more }
 // warehouse. It stays the same only if each crumb that's traded moves the price by one.
 // The sugar is the trader's cash and the cost of climbing to every price. It stays the same only if
 // each crumb is paid for at its own rung.
-pub spec data Books { sold_out_prices: List<Int>, twice_the_sugar: Int, has_warehouse: Bool }
+pub spec data Books {
+  sold_out_prices: List<Int>,
+  twice_the_sugar: Int,
+  has_warehouse: Bool,
+  stockpiling: Good?,
+}
 
 pub spec fn books(port: Port, hold: Hold, cash: Int) -> Books {
   Books {
     sold_out_prices: Good.all.map(good => sold_out_price(good, port, hold)),
     twice_the_sugar: 2 * cash + port.twice_the_climbs(),
     has_warehouse: port.warehouse is not none,
+    stockpiling: port.warehouse?.stockpiling,
   }
 }
 

@@ -26,6 +26,7 @@ pub spec fn Voyage.keeps_to(self, ports: Ports) -> Bool {
 
 pub fn Voyage.is_home(self) -> Bool { @port == :sugar and @motion != :flying }
 
+pub spec fn Voyage.is_at(self, dish: Dish) -> Bool { @port == dish and @motion != :flying }
 pub spec fn Voyage.has_just_docked(self) -> Bool { @motion == :docked(docking_ticks) }
 
 pub fn Voyage.head_for(edit self, dish: Dish) {
