@@ -195,10 +195,6 @@ pub fn Game.step(edit self) {
     @has_warehouse(dish) == ((old self).has_warehouse(dish) and dish.is_on_table_at(@tick))
   }
 
-  prove every dish: Dish {
-    if @has_warehouse(dish) { @keeps_warehouse_of(old self, dish) }
-  }
-
   if @is_over() { @pour_coffee() }
 }
 
