@@ -354,6 +354,15 @@ fn Game.sail_fleet(edit self) {
   claim every i, ship in @ships { ship.has_traded_only_in_port((old @ships)[i]) }
 
   for index in 0..@ships.size {
+    // The ships before this one have had their turn, and the others are still as they were.
+    invariant every i, ship in @ships {
+      if i < index {
+        ship.voyage.is_a_tick_after((old @ships)[i].voyage, @ports, (old @ships)[i].hull.speed)
+      } else {
+        identical(ship, (old @ships)[i])
+      }
+    }
+
     invariant @bowl <= old @bowl or any i in 0..index { @ships[i].voyage.is_home() }
     invariant every dish: Dish {
       identical(@warehouse_at(dish), (old self).warehouse_at(dish))
