@@ -207,3 +207,28 @@ test "a ship whose route is broken up keeps its cargo for the next one" (seed: u
   game.run_until(3800)
   expect game.ships[0].hold.count(:crumbs) == 8
 }
+
+// README.md puts this to the owner. Two skiffs sell their soup back to its maker, for 9 down to 1.
+test "a resale on the next tick gains only if a sunken price drifts up in between" {
+  delay = each(0..10)
+  var game = Game(1)
+  expect game.obey(:buy_ship)
+  for ship in 0..2 {
+    expect game.obey(:set_route(ship, [:soup, :bread]))
+    while game.ships[ship].hold.total() == 0 { game.step() }
+    expect game.obey(:recall)
+  }
+
+  game.run_until(400 + delay)
+  for ship in 0..2 { expect game.obey(:set_route(ship, [:soup, :sugar])) }
+  while game.ships[0].hold.total() > 0 { game.step() }
+  before = game.bowl + game.sugar_aloft()
+  for (buyer, crumbs) in [(Dish.bread, 8), (:sugar, 0)] {
+    expect game.obey(:set_route(0, [:soup, buyer]))
+    game.step()
+    expect game.ships[0].hold.total() == crumbs
+  }
+
+  has_drifted = game.tick % clock.ticks_per_second == 0
+  expect game.bowl + game.sugar_aloft() - before == (if has_drifted { 8 } else { 0 })
+}
