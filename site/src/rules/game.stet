@@ -383,7 +383,6 @@ fn Game.sail(edit self, index: Int) {
   claim @bowl - old @bowl == @paid_in() - old @paid_in()
   claim @ships[index].has_traded_only_in_port(before)
   claim @ships[index].voyage.is_a_tick_after(before.voyage, @ports, before.hull.speed)
-
   claim @ships[index].voyage.is_at(dish) or identical(@ports[dish], (old @ports)[dish])
 
   // No other ship or port is touched.
