@@ -208,8 +208,28 @@ test "a ship whose route is broken up keeps its cargo for the next one" (seed: u
   expect game.ships[0].hold.count(:crumbs) == 8
 }
 
-// README.md puts this to the owner. Two skiffs sell their soup back to its maker, for 9 down to 1.
-test "a resale on the next tick gains only if a sunken price drifts up in between" {
+// Plays on until Peppercorn next docks, and returns when and where that was.
+pub fn next_call(edit game: Game) -> (Int, Dish) {
+  while not game.is_over() {
+    game.step()
+    if game.ships[0].receipt?.tick == game.tick { return (game.tick, game.ships[0].voyage.port) }
+  }
+
+  panic("the ship never called again")
+}
+
+test "leftover soup stays aboard at the tureen, and is sold off at the next stop" {
+  var game = sailing([:soup, :bread])
+  expect next_call(edit game) == (62, :soup) and game.ships[0].hold.count(:soup) == 8
+  game.run_until(100)
+  expect game.obey(:set_route(0, [:soup, :sugar]))
+  expect next_call(edit game) == (125, :soup) and game.ships[0].hold.count(:soup) == 8
+  expect next_call(edit game) == (200, :sugar) and game.ships[0].hold.total() == 0
+  expect game.bowl == 708
+}
+
+// If two skiffs could sink the price of soup at its maker, it would drift up between two calls.
+test "a quick resale gains nothing, whenever the prices drift" {
   delay = each(0..10)
   var game = Game(1)
   expect game.obey(:buy_ship)
@@ -221,14 +241,12 @@ test "a resale on the next tick gains only if a sunken price drifts up in betwee
 
   game.run_until(400 + delay)
   for ship in 0..2 { expect game.obey(:set_route(ship, [:soup, :sugar])) }
-  while game.ships[0].hold.total() > 0 { game.step() }
+  expect next_call(edit game).1 == :soup
   before = game.bowl + game.sugar_aloft()
-  for (buyer, crumbs) in [(Dish.bread, 8), (:sugar, 0)] {
+  for buyer in [Dish.bread, :sugar] {
     expect game.obey(:set_route(0, [:soup, buyer]))
-    game.step()
-    expect game.ships[0].hold.total() == crumbs
+    expect next_call(edit game).1 == :soup
   }
 
-  has_drifted = game.tick % clock.ticks_per_second == 0
-  expect game.bowl + game.sugar_aloft() - before == (if has_drifted { 8 } else { 0 })
+  expect game.bowl + game.sugar_aloft() == before
 }
