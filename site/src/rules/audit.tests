@@ -84,6 +84,9 @@ fn audit_trade(before: Game, after: Game) {
       (start, end) = (drifted_price(dish, good, before), port.stall(good).bid)
       stored = port.stored(good) - (before.ports.get(dish)?.stored(good) else 0)
       expect (end == start and stored == 0) or has_trader(dish, before, after)
+
+      // Nothing is sold where it can be bought, so no wait can make a resale pay.
+      expect if dish.makes == good { end >= start } else { end <= start }
       loaded += end - start - stored
       for price in (start + 1)..=end { takings -= price }
       for price in (end + 1)..=start { takings += price }

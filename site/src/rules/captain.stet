@@ -134,6 +134,7 @@ fn draw_on_warehouse(edit port: Port, edit hold: Hold, edit cash: Int, outlook: 
 
 // Buys for as long as the next crumb would still be worth more than it costs.
 fn buy(good: Good, edit port: Port, edit hold: Hold, edit cash: Int, outlook: Outlook) -> Moves {
+  proved require port.dish.makes == good
   claim books(port, hold, cash) == old books(port, hold, cash)
 
   var moves: Moves = []
