@@ -86,10 +86,11 @@ fn stockpile(good: Good, edit port: Port, edit hold: Hold, edit cash: Int) -> Mo
 }
 
 // Sells every crumb that wouldn't fetch more at a later stop. So cargo that no stop wants is sold
-// off to free the hold, except by a ship that's waiting for a new route.
+// off to free the hold, except to its maker, or by a ship that's waiting for a new route.
 fn sell(good: Good, edit port: Port, edit hold: Hold, edit cash: Int, outlook: Outlook) -> Moves {
   claim books(port, hold, cash) == old books(port, hold, cash)
 
+  if port.dish.makes == good { return [] }
   is_wanted = port.dish.is_buyer_of(good)
   if not is_wanted and (not outlook.sells_leftovers or outlook.demand_above(good, 0) > 0) {
     return []

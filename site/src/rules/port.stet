@@ -37,7 +37,7 @@ pub fn Port.stall(self, good: Good) -> read Stall { @stalls[Int(good)] }
 pub spec fn Port.twice_the_climbs(self) -> Int { @stalls.sum(stall => twice_the_climb(stall.bid)) }
 
 // Each of the next five moves one crumb, and returns false if that can't be done. A good is bought
-// only where it's made and sold only elsewhere, so it never goes back to the stall that it came from.
+// only where it's made and sold only elsewhere, so it's never sold back where it was bought.
 pub fn Port.buy(edit self, good: Good, edit hold: Hold, edit cash: Int) -> Bool {
   proved require @dish.makes == good
   claim books(self, hold, cash) == old books(self, hold, cash)
