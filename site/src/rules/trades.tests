@@ -40,6 +40,20 @@ test "the time from home is the last ship's, at its own speed" {
   expect seconds_from_home(game) == 8
 }
 
+test "the time from home counts the rest of a call, unless that's at the bowl" {
+  var game = Game(1)
+  expect game.obey(:set_route(0, [:sugar, :bread]))
+  _ = ticks_to_next_call(edit game, :sugar)
+  expect seconds_from_home(game) == 0
+  _ = ticks_to_next_call(edit game, :bread)
+
+  // A call takes 13 ticks, and the flight takes 35.
+  waited = each(0..=13)
+  game.run_until(game.tick + waited)
+  expect seconds_from_home(game) == (if waited < 8 { 5 } else { 4 })
+  expect game.obey(:recall) and ticks_to_next_call(edit game, :sugar) == 48 - waited
+}
+
 test "a ship needs no route while it has cargo to deliver, or has been called home" {
   var game = Game(1)
   expect game.obey(:set_route(0, [:butter, :bread]))

@@ -1,0 +1,70 @@
+// When and where a ship calls, as it's given orders in port and in flight.
+import ./game { Game, next_call }
+import ./menu { Dish }
+import ./orders { Order }
+
+fn give_at(edit game: Game, tick: Int, orders: [Order]) {
+  game.run_until(tick)
+  for order in orders { expect game.obey(order) }
+}
+
+fn routed(stops: [Dish], at: Int = 0) -> Game {
+  var game = Game(1)
+  give_at(edit game, at, [:set_route(0, stops)])
+  game
+}
+
+fn next_calls(edit game: Game, count: Int) -> List<(Int, Dish)> {
+  var calls = List<(Int, Dish)>()
+  for _ in 0..count { calls.push(next_call(edit game)) }
+  calls
+}
+
+test "replotting at every call earns just what leaving the ship alone does" {
+  is_replotted = each(false, true)
+  var game = routed([:butter, :bread]), calls = 0
+  while game.tick < 1100 {
+    game.step()
+    if game.ships[0].receipt?.tick != game.tick { continue }
+    calls += 1
+    here = game.ships[0].voyage.port
+    other: Dish = if here == :butter { :bread } else { :butter }
+    if is_replotted { expect game.obey(:set_route(0, [other, here])) }
+  }
+
+  expect (calls, game.bowl + game.sugar_aloft()) == (17, 3288)
+}
+
+test "a route that begins where the ship is docked has a fresh call there, after this one" {
+  var game = routed([:butter, :salt])
+  expect next_call(edit game) == (35, :butter) and game.ships[0].hold.total() == 0
+  give_at(edit game, 36, [:set_route(0, [:butter, :bread])])
+  expect next_call(edit game) == (49, :butter) and game.ships[0].hold.count(:butter) == 8
+  expect next_call(edit game) == (131, :bread)
+}
+
+test "a ship that's told to bank in port finishes its call first" {
+  var game = routed([:butter, :bread])
+  give_at(edit game, each(117..=130), [:bank(0)])
+  expect next_call(edit game) == (165, :sugar) and game.bowl == 840
+  expect next_call(edit game) == (213, :butter)
+}
+
+test "a ship whose plate is cleared in its call diverts at once, and banks after that" {
+  var game = routed([:soup, :bread], at: 155)
+  game.run_until(1144)
+  expect next_call(edit game) == (1145, :soup)
+  give_at(edit game, 1146, [:bank(0)])
+  expect next_calls(edit game, 2) == [(1208, :butter), (1257, :sugar)] and game.bowl == 2096
+}
+
+test "a ship that's at the bowl when it's called home just stays there" {
+  var game = routed([:sugar, :bread])
+  expect next_call(edit game) == (1, :sugar)
+  game.run_until(each(1..14))
+  for _ in 0..30 {
+    expect game.obey(:recall) and game.ships[0].voyage.is_home()
+    game.step()
+    expect game.ships[0].voyage.is_home() and game.ships[0].receipt?.tick == 1
+  }
+}
