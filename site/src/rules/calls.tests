@@ -1,7 +1,9 @@
 // When and where a ship calls, as it's given orders in port and in flight.
+import random
 import ./game { Game, next_call }
 import ./menu { Dish }
 import ./orders { Order }
+import ./whims { any_route, any_sailing_order }
 
 fn give_at(edit game: Game, tick: Int, orders: [Order]) {
   game.run_until(tick)
@@ -66,5 +68,47 @@ test "a ship that's at the bowl when it's called home just stays there" {
     expect game.obey(:recall) and game.ships[0].voyage.is_home()
     game.step()
     expect game.ships[0].voyage.is_home() and game.ships[0].receipt?.tick == 1
+  }
+}
+
+test "whatever is ordered, a ship stays 13 ticks at a call, and trades no sooner" (seed: Int) {
+  set_time_limit(120s)
+  var game = Game(seed), rng = random.new(seed), latest = Map<Int, (Int, Dish)>()
+  expect game.obey(:buy_ship)
+  while not game.is_over() {
+    if rng.below(8) == 0 { expect game.obey(any_sailing_order(game, edit rng)) }
+    game.step()
+    for i, ship in game.ships {
+      has_docked = ship.receipt?.tick == game.tick
+      if latest.get(i) is some((tick, dish)) and game.tick <= tick + 13 {
+        expect not has_docked
+        if game.tick < tick + 13 and game.ports.has(dish) {
+          expect ship.voyage.port == dish and ship.voyage.motion != :flying
+        }
+      }
+
+      if has_docked { latest[i] = (game.tick, ship.voyage.port) }
+    }
+  }
+}
+
+test "orders in a call come to the same as giving them just as the ship casts off" (seed: Int) {
+  var game = Game(seed), rng = random.new(seed)
+  expect game.obey(:set_route(0, any_route(game, edit rng)))
+  while next_call(edit game).1 == :sugar or rng.below(2) == 0 and game.tick < 500 {}
+  var patient = copy game, orders = List<Order>()
+  casting_off = game.tick + 13
+  for _ in 0..=rng.below(4) {
+    order = any_sailing_order(game, edit rng)
+    give_at(edit game, min(game.tick + rng.below(5), casting_off - 1), [order])
+    orders.push(order)
+  }
+
+  give_at(edit patient, casting_off, orders)
+  for tick in casting_off..(casting_off + 300) {
+    game.run_until(tick)
+    patient.run_until(tick)
+    (ship, model) = (game.ships[0], patient.ships[0])
+    expect (ship.voyage.place, ship.receipt) == (model.voyage.place, model.receipt)
   }
 }

@@ -124,7 +124,7 @@ pub fn Game.obey(edit self, order: Order) -> Bool {
     @ports.get(dish) is some(port) and port.has_wares_of(before)
   }
 
-  // No order moves a ship, or touches its cargo or its takings.
+  // No order moves a ship, cuts its call short, or touches its cargo or its takings.
   claim every i, before in old @ships {
     @ships[i].voyage.has_only_turned(before.voyage) and @ships[i].has_same_load(before)
   }

@@ -5,7 +5,7 @@ import ./port { Port }
 pub const docking_ticks = 12
 
 pub type Ports = Map<Dish, Port>
-pub type Motion = flying | docked(ticks_left: Int)
+pub type Motion = flying | docked(ticks_left: Size)
 
 // Where a ship is, and where it's going. `port` is the one that it's bound for or docked at, which
 // is off its route after a diversion or on a trip to the bank.
@@ -25,6 +25,8 @@ pub spec fn Voyage.keeps_to(self, ports: Ports) -> Bool {
 }
 
 pub fn Voyage.is_home(self) -> Bool { @port == :sugar and @motion != :flying }
+
+pub fn Voyage.call_ticks_left(self) -> Int { if @motion is :docked(left) { left } else { 0 } }
 
 pub spec fn Voyage.is_at(self, dish: Dish) -> Bool { @port == dish and @motion != :flying }
 pub spec fn Voyage.has_just_docked(self) -> Bool { @motion == :docked(docking_ticks) }
@@ -51,10 +53,12 @@ pub fn Voyage.recall(edit self) {
 
 pub fn Voyage.resume(edit self) { @is_recalled = false }
 
-// A ship may be turned or cast off, but it can't be moved, or docked somewhere else.
+// A ship may be turned, or cast off once its call is over. It can't be moved, or docked somewhere
+// else, and its call can't be shortened.
 pub spec fn Voyage.has_only_turned(self, before: Voyage) -> Bool {
   identical(@place, before.place)
-    and (@motion == :flying or (@port == before.port and @motion == before.motion))
+    and ((@port, @motion) == (before.port, before.motion)
+      or (@motion == :flying and before.call_ticks_left() == 0))
 }
 
 // It has the same stops, and the same one is due next.
@@ -62,18 +66,20 @@ pub spec fn Voyage.has_route_of(self, before: Voyage) -> Bool {
   @route == before.route and @next == before.next
 }
 
-// In one tick, a docked ship goes where its dish goes. Any other, even one whose dish has just been
-// cleared from under it, flies toward its port, and can dock only once it's there.
+// In one tick, a docked ship goes where its dish goes, and stays until its call has run out. Any
+// other, even one whose dish has just been cleared from under it, flies toward its port, and can
+// dock only once it's there, for a whole call.
 pub spec fn Voyage.is_a_tick_after(self, before: Voyage, ports: Ports, speed: F64) -> Bool {
   if before.motion != :flying and ports.has(before.port) {
     return identical(@place, ports[before.port].place)
       and (@motion == :flying or @port == before.port)
+      and @call_ticks_left() == max(0, before.call_ticks_left() - 1)
   }
 
   ports.has(@port)
     and (@port == before.port or not ports.has(before.port))
     and identical(@place, before.place.toward(ports[@port].place, speed))
-    and (@motion == :flying) == (@place != ports[@port].place)
+    and (if @place == ports[@port].place { @has_just_docked() } else { @motion == :flying })
 }
 
 // Moves on by one tick, and returns true if the ship has just docked. `harbor` is where its port is
