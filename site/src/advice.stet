@@ -134,7 +134,7 @@ fn on_growth(game: Game) -> Advice? {
   Advice {
     headline: "{game.ships[index].name}'s takings would buy another ship",
     detail: "They're yours to spend once they've reached the Sugar Bowl.",
-    remedy: if game.ships[index].voyage.port == :sugar {
+    remedy: if game.ships[index].voyage.heading() == :sugar {
       none
     } else {
       :give("Bank them", :bank(index))

@@ -25,6 +25,16 @@ test "the advice follows a dinner from the first route to the coffee" {
   expect game.obey(:recall) and for_game(game).remedy is none
 }
 
+test "takings that would buy a ship aren't asked for twice, while their ship is still in port" {
+  var game = Game(1)
+  expect game.obey(:set_route(0, [:butter, :bread])) and game.obey(:build_warehouse(:salt))
+  expect advice_at(edit game, 116).remedy is none
+  expect advice_at(edit game, 282).remedy == :give("Bank them", :bank(0))
+  expect game.obey(:bank(0)) and game.ships[0].voyage.is_at(:bread)
+  expect for_game(game).headline == "Peppercorn's takings would buy another ship"
+  expect for_game(game).remedy is none
+}
+
 test "a stockpile is pointed out when its buyer comes, and again before it's lost" {
   var game = Game(1)
   expect game.obey(:build_warehouse(:butter)) and game.obey(:stockpile(:butter, :soup))

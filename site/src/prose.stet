@@ -46,7 +46,8 @@ pub fn doing(ship: Ship, game: Game) -> Text {
   }
 
   if trades.needs_route(ship, game) { return "Needs a route" }
-  if voyage.motion == :flying { "Bound for {voyage.port.town}" } else { "At {voyage.port.town}" }
+  heading = voyage.heading()
+  if voyage.is_at(heading) { "At {heading.town}" } else { "Bound for {heading.town}" }
 }
 
 pub fn fate(dish: Dish) -> Text {

@@ -60,6 +60,28 @@ test "a ship whose plate is cleared in its call diverts at once, and banks after
   expect next_calls(edit game, 2) == [(1208, :butter), (1257, :sugar)] and game.bowl == 2096
 }
 
+test "a route or a recall that's given on a plate about to be cleared waits for the diversion" {
+  cases: List<(List<Order>, List<Dish>)> = [
+    ([:set_route(0, [:salt, :butter, :bread])], [:butter, :salt, :butter, :bread]),
+    ([:set_route(0, [:soup, :salt, :butter])], [:butter, :salt, :butter, :salt]),
+    ([:set_route(0, [:butter, :salt])], [:butter, :salt, :butter, :salt]),
+    ([:set_route(0, [:salt, :butter, :bread]), :bank(0)], [:butter, :sugar, :salt, :butter]),
+    ([:recall, :resume], [:butter, :sugar, :bread]),
+    ([:recall], [:butter, :sugar]),
+  ]
+  (orders, ports) = cases[each(0..cases.size)]
+  var game = routed([:soup, :bread], at: 155)
+  give_at(edit game, 1146, orders)
+  expect next_calls(edit game, ports.size).map(call => call.1) == ports
+}
+
+test "a fresh call at the bowl waits until a ship that's kept there is sent out again" {
+  var game = routed([:sugar, :butter])
+  give_at(edit game, 5, [:set_route(0, [:sugar, :bread]), :recall])
+  give_at(edit game, 100, [:resume])
+  expect next_calls(edit game, 2) == [(102, :sugar), (150, :bread)]
+}
+
 test "a ship that's at the bowl when it's called home just stays there" {
   var game = routed([:sugar, :bread])
   expect next_call(edit game) == (1, :sugar)

@@ -136,7 +136,7 @@ pub fn Game.obey(edit self, order: Order) -> Bool {
     :buy_ship => @launch_ship()
     :refit(index) => @ships[index].refit()
     :set_route(index, stops) => @ships[index].voyage.follow(stops)
-    :bank(index) => @ships[index].voyage.head_for(:sugar)
+    :bank(index) => @ships[index].voyage.bank()
     :recall => for edit ship in @ships { ship.voyage.recall() }
     :resume => for edit ship in @ships { ship.voyage.resume() }
     :build_warehouse(dish) => @ports[dish].warehouse = Warehouse {}

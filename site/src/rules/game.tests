@@ -74,8 +74,11 @@ test "sugar that's still aloft at coffee doesn't count" {
 // A skiff with this much butter, docked at a dish and waiting for orders.
 fn moored(dish: Dish, butter: Int, game: Game) -> Ship {
   var ship = laden(:skiff, [(:butter, butter)])
-  ship.voyage.head_for(dish)
-  while not ship.voyage.advance(game.ports[dish].place, ship.hull.speed) {}
+  ship.voyage.follow([dish])
+  while ship.voyage.motion != :docked(0) {
+    _ = ship.voyage.advance(game.ports[dish].place, ship.hull.speed)
+  }
+
   ship
 }
 
@@ -94,7 +97,7 @@ test "a ship that docks on the very last tick is in time" {
   var game = Game(1)
   game.run_until(clock.coffee_tick - 1)
   game.ships = [moored(:sugar, 1, game)]
-  expect game.obey(:recall) and not game.ships[0].voyage.is_home()
+  expect game.obey(:set_route(0, [:sugar, :tart])) and not game.ships[0].voyage.is_home()
   game.step()
   expect game.bowl == 700 + 16
 }

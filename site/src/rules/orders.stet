@@ -58,8 +58,8 @@ pub spec fn Order.has_left_the_rest(self, before: Ship, after: Ship) -> Bool {
   (self is :refit(_) or after.hull == before.hull)
     and (self is :set_route(_, _) or now.has_route_of(was))
     and (self is :set_route(_, _) | :recall | :resume or now.is_recalled == was.is_recalled)
-    and (self is :set_route(_, _) | :recall | :bank(_)
-      or (now.port, now.motion) == (was.port, was.motion))
+    and (self is :set_route(_, _) | :recall | :bank(_) or now.has_course_of(was))
+    and (self is :set_route(_, _) or not was.is_home() or now.has_course_of(was))
 }
 
 pub spec fn Order.was_carried_out(self, before: Game, after: Game) -> Bool {
@@ -74,10 +74,11 @@ pub spec fn Order.was_carried_out(self, before: Game, after: Game) -> Bool {
       before.ships.get(index) is some(ship) and after.ships.get(index)?.hull == ship.hull.larger()
     :set_route(index, stops) => after.ships.get(index)?.voyage is some(voyage)
       and voyage.route == stops
-      and voyage.port == stops.first()
+      and stops.first() is some(first)
+      and voyage.is_sent_to(first)
       and not voyage.is_recalled
-    :bank(index) => after.ships.get(index)?.voyage.port == :sugar
-    :recall => every ship in after.ships { ship.voyage.is_recalled and ship.voyage.port == :sugar }
+    :bank(index) => after.ships.get(index) is some(ship) and ship.voyage.is_sent_home()
+    :recall => every ship in after.ships { ship.voyage.is_recalled and ship.voyage.is_sent_home() }
     :resume => every ship in after.ships { not ship.voyage.is_recalled }
     :build_warehouse(dish) | :open_warehouse(dish) =>
       after.has_warehouse(dish) and after.ports[dish].warehouse?.stockpiling is none

@@ -51,19 +51,20 @@ pub fn lap_seconds(route: [Dish], hull: Hull, game: Game) -> Int {
   var ticks = 0
   for i, stop in route {
     distance = game.ports[stop].place.distance_to(game.ports[route[(i + 1) % route.size]].place)
-
-    // Casting off takes a tick of its own.
-    ticks += flight_ticks(distance, hull) + voyage.docking_ticks + 1
+    ticks += flight_ticks(distance, hull) + voyage.docking_ticks
   }
 
   clock.seconds_in(ticks)
 }
 
-// How long the last ship would take to reach the sugar bowl, if they all turned for it now.
+// How long the last ship would take to reach the sugar bowl, if they were all called home now.
 pub fn seconds_from_home(game: Game) -> Int {
   bowl = game.ports[:sugar].place
-  flights = game.ships.map(ship => flight_ticks(ship.voyage.place.distance_to(bowl), ship.hull))
-  clock.seconds_in(flights.max() else 0)
+  trips = game.ships.filter(ship => not ship.voyage.is_home()).map(ship => {
+    ship.voyage.call_ticks_left() + flight_ticks(ship.voyage.place.distance_to(bowl), ship.hull)
+  })
+
+  clock.seconds_in(trips.max() else 0)
 }
 
 fn flight_ticks(distance: F64, hull: Hull) -> Int {

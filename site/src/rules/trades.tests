@@ -36,8 +36,9 @@ test "the time from home is the last ship's, at its own speed" {
   expect game.obey(:set_route(1, [:salt, :soup]))
   while game.ships[1].voyage.motion == :flying { game.step() }
 
-  // Saltcombe is 460 from the bowl, which is 75 ticks for a galleon and 62 for a skiff.
-  expect seconds_from_home(game) == 8
+  // Saltcombe is 460 from the bowl, which is 75 ticks for a galleon and 62 for a skiff. The call
+  // takes 13 more.
+  expect seconds_from_home(game) == 9
 }
 
 test "the time from home counts the rest of a call, unless that's at the bowl" {

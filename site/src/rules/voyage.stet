@@ -2,9 +2,11 @@ import ./menu { Dish }
 import ./point { Point }
 import ./port { Port }
 
-pub const docking_ticks = 12
+pub const docking_ticks = 13
 
 pub type Ports = Map<Dish, Port>
+
+// A docked ship with no ticks left has finished its call, and has nowhere to go.
 pub type Motion = flying | docked(ticks_left: Size)
 
 // Where a ship is, and where it's going. `port` is the one that it's bound for or docked at, which
@@ -16,7 +18,13 @@ pub type Voyage {
   pub readonly route: List<Dish> = [],
   pub readonly is_recalled: Bool = false,
   next: Size = 0,
+
+  // Orders that outlast a call or a diversion. The ship owes the sugar bowl a visit, or has yet to
+  // cast off on a route that it has been given.
+  is_banking: Bool = false,
+  has_new_route: Bool = false,
 }
+  claim not (@is_banking and @port == :sugar and @motion != :flying)
 
 pub fn Voyage.new(place: Point) -> Voyage { Voyage { place } }
 
@@ -25,15 +33,46 @@ pub spec fn Voyage.keeps_to(self, ports: Ports) -> Bool {
 }
 
 pub fn Voyage.is_home(self) -> Bool { @port == :sugar and @motion != :flying }
+pub fn Voyage.is_at(self, dish: Dish) -> Bool { @port == dish and @motion != :flying }
 
-pub fn Voyage.call_ticks_left(self) -> Int { if @motion is :docked(left) { left } else { 0 } }
+pub fn Voyage.call_ticks_left(self) -> Int {
+  if @motion is :docked(left) { left } else { 0 }
+}
 
-pub spec fn Voyage.is_at(self, dish: Dish) -> Bool { @port == dish and @motion != :flying }
 pub spec fn Voyage.has_just_docked(self) -> Bool { @motion == :docked(docking_ticks) }
 
-pub fn Voyage.head_for(edit self, dish: Dish) {
+// Where the ship will make its next call, if it has one to make.
+pub fn Voyage.next_port(self) -> Dish? {
+  if @motion == :flying { @port } else { @port_due() }
+}
+
+// The ship's port, unless it has been ordered to another and is only finishing its call.
+pub fn Voyage.heading(self) -> Dish {
+  if @is_banking or @has_new_route { @next_port() else @port } else { @port }
+}
+
+fn Voyage.stop_due(self) -> Dish? {
+  if @route.is_empty() { none } else { @route[@next % @route.size] }
+}
+
+fn Voyage.port_due(self) -> Dish? {
+  if @is_banking { return :sugar }
+  if @is_recalled { return none }
+  stop = try @stop_due()
+  if stop != @port or @has_new_route { stop } else { none }
+}
+
+fn Voyage.head_for(edit self, dish: Dish) {
   @port = dish
   @motion = :flying
+}
+
+// Turns or casts off for the port that's due, unless the ship is still making a call.
+fn Voyage.set_course(edit self) {
+  if @call_ticks_left() > 0 { return }
+  dish = @port_due() else return
+  @has_new_route = false
+  @head_for(dish)
 }
 
 pub fn Voyage.follow(edit self, route: [Dish]) {
@@ -42,13 +81,23 @@ pub fn Voyage.follow(edit self, route: [Dish]) {
   @route = route
   @next = 0
   @is_recalled = false
-  @head_for(route[0])
+  @is_banking = false
+  @has_new_route = true
+  @set_course()
+}
+
+pub fn Voyage.bank(edit self) {
+  if @is_home() { return }
+  @is_banking = true
+  @set_course()
 }
 
 // A recalled ship stays at the sugar bowl, but remembers its route.
 pub fn Voyage.recall(edit self) {
+  claim @is_recalled and @is_sent_home()
+
   @is_recalled = true
-  @head_for(:sugar)
+  @bank()
 }
 
 pub fn Voyage.resume(edit self) { @is_recalled = false }
@@ -59,6 +108,22 @@ pub spec fn Voyage.has_only_turned(self, before: Voyage) -> Bool {
   identical(@place, before.place)
     and ((@port, @motion) == (before.port, before.motion)
       or (@motion == :flying and before.call_ticks_left() == 0))
+}
+
+// It's on its way there, or has only its call to finish first.
+pub spec fn Voyage.is_sent_to(self, dish: Dish) -> Bool {
+  @next_port() == dish and (@motion == :flying or @call_ticks_left() > 0)
+}
+
+pub spec fn Voyage.is_sent_home(self) -> Bool { @is_home() or @is_sent_to(:sugar) }
+
+// It's doing the same thing, and has the same orders waiting.
+pub spec fn Voyage.has_course_of(self, before: Voyage) -> Bool {
+  (@port, @motion) == (before.port, before.motion) and @has_orders_of(before)
+}
+
+spec fn Voyage.has_orders_of(self, before: Voyage) -> Bool {
+  @is_banking == before.is_banking and @has_new_route == before.has_new_route
 }
 
 // It has the same stops, and the same one is due next.
@@ -85,28 +150,37 @@ pub spec fn Voyage.is_a_tick_after(self, before: Voyage, ports: Ports, speed: F6
 // Moves on by one tick, and returns true if the ship has just docked. `harbor` is where its port is
 // now, since a diner may be passing it.
 pub fn Voyage.advance(edit self, harbor: Point, speed: F64) -> Bool {
-  claim @route == old @route and (@port == old @port or @route.has(@port))
+  claim @route == old @route and (@port == old @port or @port == :sugar or @route.has(@port))
   claim if result {
     @port == old @port and @place == harbor and @motion != :flying
   }
 
+  // A ship that has been called home stays there.
+  claim if old @is_recalled and old @is_home() { @is_recalled and @is_home() }
+
   if @motion is :docked(ticks_left) {
     @place = harbor
-    if ticks_left > 0 { @motion = :docked(ticks_left - 1) } else { @depart() }
+    if ticks_left > 0 { @motion = :docked(ticks_left - 1) }
+    @set_course()
     return false
   }
 
   @place = @place.toward(harbor, speed)
   if @place != harbor { return false }
-  @motion = :docked(docking_ticks)
-  if @route.find(@port) is some(at) { @next = at + 1 }
+  @dock()
   true
 }
 
-fn Voyage.depart(edit self) {
-  if @is_recalled or @route.is_empty() { return }
-  stop = @route[@next % @route.size]
-  if stop != @port { @head_for(stop) }
+// A ship goes on from its port's place in the route. But a new route still begins at its first
+// stop, wherever the ship has had to divert to.
+fn Voyage.dock(edit self) {
+  is_detour = @has_new_route and @stop_due() != @port
+  if @port == :sugar { @is_banking = false }
+  @motion = :docked(docking_ticks)
+  if not is_detour and @route.find(@port) is some(at) {
+    @next = at + 1
+    @has_new_route = false
+  }
 }
 
 // Strikes cleared ports off the route. If the ship's own port has gone, it diverts.
@@ -120,10 +194,12 @@ pub fn Voyage.adapt_to(edit self, ports: Ports) {
 }
 
 // A ship whose port is removed diverts to the nearest remaining one, and any other holds its
-// course. Either way, it starts from where it is, and the rest of its route stays in order.
+// course. Either way, it starts from where it is, keeps its orders, and has the rest of its route
+// in order.
 pub spec fn Voyage.is_adapted_from(self, before: Voyage, ports: Ports) -> Bool {
   identical(@place, before.place)
     and @is_recalled == before.is_recalled
+    and @has_orders_of(before)
     and @route == before.route.filter(stop => ports.has(stop))
     and if ports.has(before.port) {
       @port == before.port and @motion == before.motion

@@ -20,7 +20,7 @@ test "a route repeats, and goes on from where it was after a trip to the bank" {
   var voyage = Voyage(Point {})
   voyage.follow([:salt, :soup, :bread])
   expect next_calls(edit voyage, ports, 4) == [:salt, :soup, :bread, :salt]
-  voyage.head_for(:sugar)
+  voyage.bank()
   expect next_calls(edit voyage, ports, 3) == [:sugar, :soup, :bread]
 }
 
@@ -30,7 +30,7 @@ test "a new route starts at its first stop, even after a trip to the bank" {
   voyage.follow([:salt, :soup])
   expect next_calls(edit voyage, ports, 1) == [:salt]
   voyage.follow([:bread, :soup])
-  voyage.head_for(:sugar)
+  voyage.bank()
   expect next_calls(edit voyage, ports, 2) == [:sugar, :bread]
 }
 
@@ -72,7 +72,7 @@ test "striking off a stop that's behind a ship doesn't make it skip the next" {
   var voyage = Voyage(Point {})
   voyage.follow([:soup, :bread, :salt, :butter])
   expect next_calls(edit voyage, ports, 2) == [:soup, :bread]
-  voyage.head_for(:sugar)
+  voyage.bank()
   _ = ports.swap_remove(:soup)
   voyage.adapt_to(ports)
   expect next_calls(edit voyage, ports, 2) == [:sugar, :salt]

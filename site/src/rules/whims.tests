@@ -25,5 +25,8 @@ pub fn any_order(game: Game, edit rng: random.Rng) -> Order {
 
 pub fn any_sailing_order(game: Game, edit rng: random.Rng) -> Order {
   ship = rng.below(game.ships.size)
-  any_of([Order.bank(ship), :recall, :resume, :set_route(ship, any_route(game, edit rng))], edit rng)
+  any_of(
+    [Order.bank(ship), :recall, :resume, :set_route(ship, any_route(game, edit rng))],
+    edit rng,
+  )
 }

@@ -34,7 +34,7 @@ view RecallButtons() {
 view ShipCard(index: Int) {
   ship = session.game.ships.get(index) else return
   is_selected = index == helm.ship
-  can_bank = ship.strongbox > 0 and ship.voyage.port != :sugar
+  can_bank = ship.strongbox > 0 and ship.voyage.heading() != :sugar
 
   <li class="ship" class.selected={is_selected} style.--ship={fleet.color_of(index)}>
     <div class="line">

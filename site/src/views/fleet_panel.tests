@@ -53,6 +53,19 @@ test "a card's buttons are for its own ship, whichever is selected" {
   expect text_of(tab, ".contents").ends_with("(8/16) | Empty, holds 8")
 }
 
+test "an order that's given in port shows on the card at once" {
+  orders = [Given { tick: 0, order: :set_route(0, [:butter, :bread]) }]
+  tab = resume(Journal { seed: 1, tick: 117, orders })
+  expect text_of(tab, ".doing") == "At Breadford" and not tab.is_disabled("Bank")
+  tab.click("Bank")
+  expect text_of(tab, ".doing") == "Bound for Sugar Bowl" and tab.is_disabled("Bank")
+  tab.click("Call all home")
+  expect text_of(tab, ".doing") == "Flying home"
+  sail(tab, "Saltcombe", "Soupthampton")
+  expect text_of(tab, ".doing, .route") == "Bound for Saltcombe | Saltcombe → Soupthampton"
+  expect not tab.is_disabled("Bank")
+}
+
 test "a recalled fleet stays home until its routes are resumed" {
   tab = sit_down()
   sail(tab, "Butterwick", "Breadford")
