@@ -134,3 +134,22 @@ test "orders in a call come to the same as giving them just as the ship casts of
     expect (ship.voyage.place, ship.receipt) == (model.voyage.place, model.receipt)
   }
 }
+
+test "after Bank, a ship goes on to the stop that was due, though the bowl is on its route" {
+  var game = routed([:butter, :bread, :sugar])
+  give_at(edit game, 230, [:bank(0)])
+  expect next_calls(edit game, 2) == [(261, :sugar), (309, :bread)]
+}
+
+test "so it does after being called home and sent out again" {
+  var game = routed([:butter, :bread, :sugar])
+  give_at(edit game, 230, [:recall])
+  give_at(edit game, 300, [:resume])
+  expect next_call(edit game) == (336, :bread)
+}
+
+test "if the bowl was due anyway, the call to bank is its stop" {
+  var game = routed([:butter, :bread, :sugar])
+  give_at(edit game, each(120, 135), [:bank(0)])
+  expect next_calls(edit game, 2) == [(165, :sugar), (213, :butter)]
+}
