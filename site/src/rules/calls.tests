@@ -3,7 +3,7 @@ import random
 import ./game { Game, next_call }
 import ./menu { Dish }
 import ./orders { Order }
-import ./whims { any_route, any_sailing_order }
+import ./whims { any_of, any_route, any_sailing_order }
 
 fn give_at(edit game: Game, tick: Int, orders: [Order]) {
   game.run_until(tick)
@@ -152,4 +152,22 @@ test "if the bowl was due anyway, the call to bank is its stop" {
   var game = routed([:butter, :bread, :sugar])
   give_at(edit game, each(120, 135), [:bank(0)])
   expect next_calls(edit game, 2) == [(165, :sugar), (213, :butter)]
+}
+
+test "however often it banks, a ship calls at each of its stops in turn" (seed: Int) {
+  var game = Game(seed), rng = random.new(seed), stops_made = 0
+  route = any_route(game, edit rng)
+  expect game.obey(:set_route(0, route))
+
+  // The soup is cleared after this, and a diversion may skip stops.
+  while game.tick < 1149 {
+    if rng.below(40) == 0 {
+      expect game.obey(any_of([Order.bank(0), :recall, :resume, :resume], edit rng))
+    }
+
+    game.step()
+    if game.ships[0].receipt?.tick != game.tick { continue }
+    here = game.ships[0].voyage.port
+    if here == route[stops_made % route.size] { stops_made += 1 } else { expect here == :sugar }
+  }
 }

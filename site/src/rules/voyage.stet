@@ -115,7 +115,7 @@ pub spec fn Voyage.is_sent_to(self, dish: Dish) -> Bool {
   @next_port() == dish and (@motion == :flying or @call_ticks_left() > 0)
 }
 
-pub spec fn Voyage.is_sent_home(self) -> Bool { @is_home() or @is_sent_to(:sugar) }
+pub spec fn Voyage.is_sent_home(self) -> Bool { @is_home() or (@is_banking and @is_sent_to(:sugar)) }
 
 // It's doing the same thing, and has the same orders waiting.
 pub spec fn Voyage.has_course_of(self, before: Voyage) -> Bool {
@@ -154,6 +154,15 @@ pub fn Voyage.advance(edit self, harbor: Point, speed: F64) -> Bool {
   claim if result {
     @port == old @port and @place == harbor and @motion != :flying
   }
+
+  // It casts off for the stop that's due, unless it has to bank first.
+  claim if old @motion != :flying and @motion == :flying {
+    @port == (if old @is_banking { :sugar } else { old @stop_due() })
+  }
+
+  // That stop stays due until the ship docks, and a call to bank passes no stop but the bowl.
+  spec is_extra_call = old @is_banking and old @port == :sugar and old @stop_due() != :sugar
+  claim if not result or is_extra_call { @has_route_of(old self) }
 
   // A ship that has been called home stays there.
   claim if old @is_recalled and old @is_home() { @is_recalled and @is_home() }
