@@ -110,6 +110,11 @@ test "whatever is ordered, a ship stays 13 ticks at a call, and trades no sooner
       }
 
       if has_docked { latest[i] = (game.tick, ship.voyage.port) }
+
+      // It stays no longer either, if it has anywhere to go.
+      expect ship.voyage.motion != :docked(0)
+        or ship.voyage.is_recalled
+        or ship.voyage.route.size < 2
     }
   }
 }
@@ -152,6 +157,22 @@ test "if the bowl was due anyway, the call to bank is its stop" {
   var game = routed([:butter, :bread, :sugar])
   give_at(edit game, each(120, 135), [:bank(0)])
   expect next_calls(edit game, 2) == [(165, :sugar), (213, :butter)]
+}
+
+test "so it is if the stop before the bowl is cleared while the ship is there" {
+  var game = routed([:soup, :sugar, :bread], at: 1090)
+  give_at(edit game, 1100, [:recall])
+  give_at(edit game, 1160, [:resume])
+  expect next_call(edit game).1 == :bread
+}
+
+test "a ship that diverts to one of its stops goes on from there, whether or not it banks" {
+  var game = routed([:soup, :bread, :butter, :salt], at: 1076)
+  expect next_call(edit game) == (1145, :soup)
+  is_banked = each(false, true)
+  if is_banked { expect game.obey(:bank(0)) }
+  expect next_calls(edit game, 3).map(call => call.1)
+    == (if is_banked { [Dish.butter, :sugar, :salt] } else { [Dish.butter, :salt, :bread] })
 }
 
 test "however often it banks, a ship calls at each of its stops in turn" (seed: Int) {

@@ -115,7 +115,9 @@ pub spec fn Voyage.is_sent_to(self, dish: Dish) -> Bool {
   @next_port() == dish and (@motion == :flying or @call_ticks_left() > 0)
 }
 
-pub spec fn Voyage.is_sent_home(self) -> Bool { @is_home() or (@is_banking and @is_sent_to(:sugar)) }
+pub spec fn Voyage.is_sent_home(self) -> Bool {
+  @is_home() or (@is_banking and @is_sent_to(:sugar))
+}
 
 // It's doing the same thing, and has the same orders waiting.
 pub spec fn Voyage.has_course_of(self, before: Voyage) -> Bool {
@@ -180,16 +182,21 @@ pub fn Voyage.advance(edit self, harbor: Point, speed: F64) -> Bool {
   true
 }
 
-// A ship goes on from its port's place in the route. But a new route still begins at its first
-// stop, wherever the ship has had to divert to.
+// A ship that diverts to one of its stops goes on from that place in its route. A trip to the bank
+// doesn't lose its place, and a new route still begins at its first stop.
 fn Voyage.dock(edit self) {
-  is_detour = @has_new_route and @stop_due() != @port
+  keeps_place = @has_new_route or (@is_banking and @port == :sugar)
+  if not keeps_place and @route.find(@port) is some(at) { @next = at }
   if @port == :sugar { @is_banking = false }
   @motion = :docked(docking_ticks)
-  if not is_detour and @route.find(@port) is some(at) {
-    @next = at + 1
-    @has_new_route = false
-  }
+  @count_call()
+}
+
+// A call at the stop that's due is that stop, whatever brought the ship there.
+fn Voyage.count_call(edit self) {
+  if @stop_due() != @port { return }
+  @next = @next % @route.size + 1
+  @has_new_route = false
 }
 
 // Strikes cleared ports off the route. If the ship's own port has gone, it diverts.
@@ -200,6 +207,9 @@ pub fn Voyage.adapt_to(edit self, ports: Ports) {
   @next = @route[..min(@next, @route.size)].count(stop => ports.has(stop))
   @route.retain(stop => ports.has(stop))
   if not ports.has(@port) { @head_for(nearest_port(ports, @place)) }
+
+  // A ship that came to the bowl to bank may find that the bowl is now due.
+  if @is_home() and not @has_new_route { @count_call() }
 }
 
 // A ship whose port is removed diverts to the nearest remaining one, and any other holds its

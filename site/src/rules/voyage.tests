@@ -53,6 +53,16 @@ test "a ship diverts to the port that's nearest to itself, and then sails what's
   expect next_calls(edit voyage, ports, 4) == [:butter, :salt, :bread, :salt]
 }
 
+test "a diversion to the bowl goes on from the bowl's place in the route, unless it's also to bank" {
+  var voyage = Voyage(Point(10.0, 0.0))
+  voyage.follow([:soup, :salt, :sugar, :bread])
+  ports = in_a_row([:sugar, :salt, :bread])
+  voyage.adapt_to(ports)
+  is_banked = each(false, true)
+  if is_banked { voyage.bank() }
+  expect next_calls(edit voyage, ports, 2) == [:sugar, if is_banked { :salt } else { :bread }]
+}
+
 test "a ship with one stop left goes there and waits" {
   var voyage = Voyage(Point {})
   voyage.follow([:soup, :salt])
