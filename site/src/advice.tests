@@ -1,4 +1,5 @@
 import ./rules/game { with_warehouse }
+import ./rules/menu { Dish }
 import ./rules/port { Warehouse }
 import ./rules/ship { laden }
 
@@ -88,4 +89,30 @@ test "a stockpile is pointed out just if it holds something that a buyer can't g
       }
     }
   }
+}
+
+fn two_ships_routed(first: [Dish], second: [Dish]) -> Game {
+  var game = Game(1)
+  for order in [Order.buy_ship, :set_route(0, first), :set_route(1, second)] {
+    expect game.obey(order)
+  }
+
+  game
+}
+
+test "a thriving player with an empty bowl is told to wait, and then to bank" {
+  var game = two_ships_routed([:butter, :bread], [:salt, :soup])
+  expect advice_at(edit game, 70) == Advice {
+    headline: "The Sugar Bowl is all but empty",
+    detail: "Captains buy on its credit. Sugar will come when the cargo aboard is sold.",
+  }
+
+  expect game.bowl == 8
+  expect advice_at(edit game, 300) == Advice {
+    headline: "The Sugar Bowl is all but empty",
+    detail: "Captains buy on its credit. Peppercorn has 576 to bank.",
+    remedy: :give("Bank them", :bank(0)),
+  }
+
+  expect game.ships.map(ship => Int(ship.strongbox)) == [576, 400]
 }

@@ -2,7 +2,8 @@ import test_tabs { css, in_row, wait }
 import ./playing {
   center_of, color_at, dish, resume, resume_with_two_ships, sail, sit_down, text_of,
 }
-import ./rules/journal { Journal }
+import ./rules/journal { Given, Journal }
+import ./rules/orders { Order }
 
 with test_tabs
 
@@ -87,6 +88,19 @@ test "the dinner waits while a route is plotted, and a canceled one is never sai
   tab.click("Cancel")
   wait(4s)
   expect text_of(tab, ".now") == "Soup 1:44" and text_of(tab, "#bowl") == "700"
+}
+
+test "with an empty bowl, the first mate's button banks the largest takings" {
+  orders: List<Order> = [:buy_ship, :set_route(0, [:butter, :bread]), :set_route(1, [:salt, :soup])]
+  tab = resume(Journal {
+    seed: 1,
+    tick: 300,
+    orders: orders.map(order => Given { tick: 0, order }),
+  })
+
+  expect text_of(tab, ".words p") == "Captains buy on its credit. Peppercorn has 576 to bank."
+  tab.click("Bank them")
+  expect tab.texts(css(".doing"))[0] == "Bound for Sugar Bowl" and not tab.is_visible("Bank them")
 }
 
 test "a drag that's interrupted, or that ends on bare cloth, plots nothing" {
