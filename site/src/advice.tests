@@ -1,7 +1,9 @@
-import ./rules/game { with_warehouse }
+import random
+import ./rules/game { next_call, with_empty_bowl, with_warehouse }
 import ./rules/menu { Dish }
 import ./rules/port { Warehouse }
-import ./rules/ship { laden }
+import ./rules/ship { laden, with_takings }
+import ./rules/whims { any_route, any_sailing_order }
 
 fn advice_at(edit game: Game, tick: Int) -> Advice {
   game.run_until(tick)
@@ -115,4 +117,39 @@ test "a thriving player with an empty bowl is told to wait, and then to bank" {
   }
 
   expect game.ships.map(ship => Int(ship.strongbox)) == [576, 400]
+}
+
+test "an empty bowl's advice goes by takings, then cargo, then stock, and only then gives up" {
+  takings: List<Size> = [each(0, 5, 9), each(0, 5, 9)]
+  (cargo, stock) = (each(0, 1), each(0, 1))
+  var game = two_ships_routed([:butter, :bread], [:salt, :soup])
+  var ships = copy game.ships
+  ships[0] = laden(:skiff, [(:salt, cargo)])
+  ships[0].voyage = game.ships[0].voyage
+  ships = [with_takings(ships[0], takings[0]), with_takings(ships[1], takings[1])]
+  warehouse = Warehouse { stock: laden(:skiff, [(:soup, stock)]).hold }
+  said = for_game(with_empty_bowl(with_warehouse(game, :salt, warehouse), ships))
+
+  has_takings = takings != [0, 0]
+  richest = if takings[1] > takings[0] { 1 } else { 0 }
+  expect said.detail.contains("start over") == (not has_takings and cargo + stock == 0)
+  expect said.detail.contains("Sugar will come") == (not has_takings and cargo + stock > 0)
+  expect said.detail.contains("{ships[richest].name} has {takings[richest]} ") == has_takings
+  expect said.remedy
+    == (if has_takings { some(Remedy.give("Bank them", :bank(richest))) } else { none })
+}
+
+test "an empty bowl's advice offers to bank just if the ship would call elsewhere first" (
+  seed: Int,
+) {
+  var game = Game(seed), rng = random.new(seed)
+  expect game.obey(:set_route(0, any_route(game, edit rng)))
+  while game.tick < 900 {
+    game.run_until(game.tick + 1 + rng.below(20))
+    if rng.below(5) == 0 { expect game.obey(any_sailing_order(game, edit rng)) }
+    if game.ships[0].voyage.is_home() or game.is_fleet_recalled() { continue }
+    said = on_empty_bowl(with_empty_bowl(game, [with_takings(game.ships[0], 1)]))
+    var later = copy game
+    expect (said?.remedy is none) == (next_call(edit later).1 == :sugar)
+  }
 }

@@ -8,6 +8,10 @@ fn sailing(route: [Dish]) -> Game {
 
 pub fn rich_game(bowl: Size) -> Game { Game { ..Game(1), bowl } }
 
+pub fn with_empty_bowl(take game: Game, take ships: List<Ship>) -> Game {
+  Game { ..game, ships, bowl: 0 }
+}
+
 pub fn with_warehouse(take game: Game, dish: Dish, take warehouse: Warehouse) -> Game {
   game.ports[dish].warehouse = warehouse
   game

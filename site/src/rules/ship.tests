@@ -8,3 +8,5 @@ pub fn laden(hull: Hull, cargo: [(Good, Int)]) -> Ship {
 
   Ship { ..Ship("Peppercorn", Point {}), hull, hold }
 }
+
+pub fn with_takings(take ship: Ship, strongbox: Size) -> Ship { Ship { ..ship, strongbox } }
