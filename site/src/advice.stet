@@ -105,9 +105,24 @@ fn on_idle_ships(game: Game) -> Advice? {
 
 fn on_empty_bowl(game: Game) -> Advice? {
   if Good.all.all(good => good.home_price < game.bowl) { return none }
+  most = try game.ships.map(ship => ship.strongbox).max()
+  index = try game.ships.find_where(ship => ship.strongbox == most)
+  richest = game.ships[index]
+  prospects = if most > 0 {
+    "{richest.name} has {most.with_commas()} to bank."
+  } else if game.ships.any(ship => ship.hold.total() > 0) {
+    "Sugar will come when the cargo aboard is sold."
+  } else if game.ports.any((_, port) => (port.warehouse?.stock.total() else 0) > 0) {
+    "Sugar will come when your warehouse's stock is sold."
+  } else {
+    "With nothing to bank or to sell, it may be best to start over."
+  }
+
+  can_bank = most > 0 and richest.voyage.next_port() != :sugar
   Advice {
     headline: "The Sugar Bowl is all but empty",
-    detail: "Captains buy on its credit. Bank some takings, open a warehouse, or start over.",
+    detail: "Captains buy on its credit. {prospects}",
+    remedy: if can_bank { :give("Bank them", :bank(index)) } else { none },
   }
 }
 
