@@ -66,3 +66,17 @@ button:not(.primary, .danger, .plain, .link, .ghost, [role="tab"], .segmented *,
 @media (max-width: 36rem) {
   .game { --stage-height: clamp(120vw, 100svh - 16rem, 144vw) }
 }
+
+/* On a phone that's held sideways, the helm goes beside the table, and the lists peep up below. */
+@media (orientation: landscape) and (max-height: 34rem) {
+  .game {
+    grid-template:
+      "top top" auto
+      "stage helm" calc(100svh - 4.75rem)
+      "side side" auto / minmax(0, 1fr) max(14rem, 32%);
+    gap: 0.25rem;
+    height: auto;
+    min-height: 0;
+    padding: 0.25rem;
+  }
+}

@@ -1,6 +1,6 @@
 // What's on the screen of a phone that's held sideways.
-import test_tabs { BrowserTab, css }
-import ./playing { dish, resume, sit_down, text_of }
+import test_tabs { BrowserTab, css, open_blank_tab }
+import ./playing { dish, resume, text_of }
 import ./rules/journal { Given, Journal }
 import ./rules/menu { Dish }
 
@@ -16,8 +16,11 @@ fn expect_on_screen(tab: BrowserTab, targets: [Text], size: (Int, Int)) {
 }
 
 test "a phone that's held sideways shows every dish, and Set sail beside them" {
-  tab = sit_down()
+  tab = open_blank_tab()
+  tab.add_touch_screen()
   tab.resize(667, 375)
+  tab.visit("/")
+  tab.click("Take command")
   towns = ["Sugar Bowl", "Breadford", "Butterwick", "Saltcombe", "Soupthampton"]
 
   // The cards are drawn on the canvas.

@@ -37,3 +37,24 @@ p { margin: 0.2rem 0 0; line-height: 1.25 }
   .helm:has(.stops) { bottom: 0; row-gap: 0.2rem; padding-inline: 0.6rem }
   #summary { font-size: 0.9rem }
 }
+
+/* Beside the table, the words give way if there's too little room, so the buttons always show. */
+@media (orientation: landscape) and (max-height: 34rem) {
+  .helm, .helm:has(.stops) {
+    position: static;
+    display: grid;
+    grid-template-rows: minmax(0, 1fr) auto;
+    grid-auto-columns: 1fr;
+    gap: 0.3rem;
+    padding: 0.4rem 0.5rem;
+  }
+
+  .words { grid-column: span 2; align-self: stretch; overflow-y: auto }
+  .helm > button { grid-row: 2; padding-inline: 0.4rem }
+  .helm > button:only-of-type { grid-column: span 2 }
+  strong { display: block; font-size: 1rem; line-height: 1.25 }
+  #summary { font-size: 0.8rem }
+  .stops :global(ul) { gap: 0.15rem }
+  .stops :global(li) { padding: 0 0.35rem 0 0; font-size: 0.8rem }
+  .stops :global(button) { width: 24px; min-width: 0; height: 30px; min-height: 0; padding: 6px }
+}
