@@ -122,7 +122,7 @@ test "whatever is ordered, a ship stays 13 ticks at a call, and trades no sooner
 test "orders in a call come to the same as giving them just as the ship casts off" (seed: Int) {
   var game = Game(seed), rng = random.new(seed)
   expect game.obey(:set_route(0, any_route(game, edit rng)))
-  while next_call(edit game).1 == :sugar or rng.below(2) == 0 and game.tick < 500 {}
+  while next_call(edit game).1 == :sugar or (rng.below(2) == 0 and game.tick < 500) {}
   var patient = copy game, orders = List<Order>()
   casting_off = game.tick + 13
   for _ in 0..=rng.below(4) {
@@ -146,7 +146,7 @@ test "after Bank, a ship goes on to the stop that was due, though the bowl is on
   expect next_calls(edit game, 2) == [(261, :sugar), (309, :bread)]
 }
 
-test "so it does after being called home and sent out again" {
+test "after a recall, a ship resumes with the stop that was due" {
   var game = routed([:butter, :bread, :sugar])
   give_at(edit game, 230, [:recall])
   give_at(edit game, 300, [:resume])
@@ -159,7 +159,7 @@ test "if the bowl was due anyway, the call to bank is its stop" {
   expect next_calls(edit game, 2) == [(165, :sugar), (213, :butter)]
 }
 
-test "so it is if the stop before the bowl is cleared while the ship is there" {
+test "if the bowl becomes due while a ship is home, that call is its stop" {
   var game = routed([:soup, :sugar, :bread], at: 1090)
   give_at(edit game, 1100, [:recall])
   give_at(edit game, 1160, [:resume])

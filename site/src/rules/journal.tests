@@ -15,7 +15,7 @@ test "any journal at all can be replayed" (journal: Journal) {
 }
 
 // A save holds only orders, so a change to these figures would change players' saved dinners.
-test "a dinner that was saved by an earlier version plays out the same" {
+test "a whole saved dinner plays out to these figures" {
   plan: List<(Int, Order)> = [
     (0, :set_route(0, [:salt, :soup, :bread, :sugar])),
     (700, :buy_ship),

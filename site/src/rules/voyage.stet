@@ -32,7 +32,7 @@ pub spec fn Voyage.keeps_to(self, ports: Ports) -> Bool {
   ports.has(@port) and every stop in @route { ports.has(stop) }
 }
 
-pub fn Voyage.is_home(self) -> Bool { @port == :sugar and @motion != :flying }
+pub fn Voyage.is_home(self) -> Bool { @is_at(:sugar) }
 pub fn Voyage.is_at(self, dish: Dish) -> Bool { @port == dish and @motion != :flying }
 
 pub fn Voyage.call_ticks_left(self) -> Int {
