@@ -1,3 +1,6 @@
+import random
+import ./whims { any_order }
+
 test "a saved dinner is restored exactly" (seed: Int, plan: List<(u8, Order)>) {
   var game = Game(seed), journal = Journal { seed }
   opening: List<(u8, Order)> = [(200, :set_route(0, [:salt, :soup, :bread, :sugar]))]
@@ -38,4 +41,25 @@ test "a whole saved dinner plays out to these figures" {
   game = Journal { seed: 1, tick: 4800, orders }.replay()
   expect (game.bowl, game.delivered(), game.lost(), game.ships.map(ship => ship.profit))
     == (16_002, 404, 0, [9718, 7684])
+}
+
+// These figures were taken before there were cargo orders.
+test "dinners of random orders, with none for cargo, play out to these figures" {
+  var figures = List<(Int, Int, Int)>()
+  for seed in 1..=6 {
+    var game = Game(seed), rng = random.new(seed)
+    expect game.obey(:set_route(0, [:salt, :soup, :bread, :sugar]))
+    game.run_until(600)
+    while not game.is_over() {
+      _ = game.obey(any_order(game, edit rng))
+      game.run_until(game.tick + rng.below(60))
+    }
+
+    figures.push((game.bowl, game.delivered(), game.ships.sum(ship => ship.profit)))
+  }
+
+  expect figures == [
+    (344, 128, 3965), (776, 94, 3595), (189, 347, 14_793), (1149, 296, 10_563), (4001, 157, 7776),
+    (5168, 477, 17_258),
+  ]
 }
