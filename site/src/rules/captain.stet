@@ -1,5 +1,6 @@
 // How a captain trades in port. This only decides what to try. The port carries it out a crumb at
 // a time, so no decision here can break the rules of trade.
+import ./cargo { CargoOrders, Quota, StopOrders }
 import ./hold { Hold }
 import ./ledger { books }
 import ./menu { Dish, Good }
@@ -10,17 +11,24 @@ import ./voyage { Ports }
 // The most that a captain pays for a crumb that's only going into a warehouse.
 pub const stockpile_limit = 40
 
-// What a captain knows about the other stops on the route.
+// A captain's orders for this call, and what it knows about the rest of the route.
 pub data Outlook {
+  orders: StopOrders = StopOrders {},
   sells_leftovers: Bool = false,
+  goods_to_load: List<Good> = [],
   buyers: List<Stall> = [],
   stockpile_room: Map<Good, Int> = Map(),
 }
 
-pub fn Outlook.along(route: [Dish], here: Dish, ports: Ports) -> Outlook {
-  var outlook = Outlook { sells_leftovers: route.size >= 2 }
+pub fn Outlook.along(route: [Dish], orders: CargoOrders, here: Dish, ports: Ports) -> Outlook {
+  var outlook = Outlook {
+    orders: cargo.at(here, orders),
+    sells_leftovers: route.size >= 2,
+    goods_to_load: cargo.goods_to_load(orders),
+  }
+
   for stop in route {
-    if stop != here { outlook.add(ports[stop]) }
+    if stop != here and cargo.at(stop, orders).unload != :nothing { outlook.add(ports[stop]) }
   }
 
   outlook
@@ -40,6 +48,10 @@ fn Outlook.demand_above(self, good: Good, price: Int) -> Int {
   to_sell + to_store
 }
 
+fn Outlook.is_leftover(self, good: Good) -> Bool {
+  @sells_leftovers and @demand_above(good, 0) == 0 and not @goods_to_load.has(good)
+}
+
 // What became of a crumb. A delivery is a sale to a port that wants it, or a move into a warehouse.
 // Selling off a leftover isn't one, and goes unreported.
 pub type Move = loaded(Good) | delivered_from_hold(Good) | delivered_from_warehouse(Good)
@@ -55,27 +67,46 @@ pub fn trade(
   claim books(port, hold, cash) == old books(port, hold, cash)
 
   var moves: Moves = []
+  if outlook.orders.unload != :nothing { moves += unload(edit port, edit hold, edit cash, outlook) }
+  moves += supply_market(edit port, hold, edit cash)
+  match outlook.orders.load {
+    :captains_choice => moves += load_for_route(edit port, edit hold, edit cash, outlook)
+    :up_to(quota, good) => moves += top_up(good, quota, edit port, edit hold, edit cash)
+    :nothing => {}
+  }
+
+  moves
+}
+
+fn unload(edit port: Port, edit hold: Hold, edit cash: Int, outlook: Outlook) -> Moves {
+  claim books(port, hold, cash) == old books(port, hold, cash)
+
+  var moves: Moves = []
   if port.warehouse?.stockpiling is some(good) {
-    moves += stockpile(good, edit port, edit hold, edit cash)
+    moves += stockpile(good, edit port, edit hold, edit cash, outlook.orders)
   }
 
   for good in hold.goods() {
     moves += sell(good, edit port, edit hold, edit cash, outlook)
   }
 
-  moves += draw_on_warehouse(edit port, edit hold, edit cash, outlook)
-  if port.dish.makes is some(good) { moves += buy(good, edit port, edit hold, edit cash, outlook) }
-
   moves
 }
 
-// Stores what's aboard, and then buys one more load for the store if the good is made here.
-fn stockpile(good: Good, edit port: Port, edit hold: Hold, edit cash: Int) -> Moves {
+// Stores what's aboard. If the good is made here and the loading is left to the captain, it then
+// buys one more load for the store.
+fn stockpile(
+  good: Good,
+  edit port: Port,
+  edit hold: Hold,
+  edit cash: Int,
+  orders: StopOrders,
+) -> Moves {
   claim books(port, hold, cash) == old books(port, hold, cash)
 
   var moves: Moves = []
   while port.store(good, edit hold) { moves.push(:delivered_from_hold(good)) }
-  if port.dish.makes == good {
+  if port.dish.makes == good and orders.load == :captains_choice {
     var outlook = Outlook {}
     outlook.stockpile_room[good] = port.warehouse?.stock.room() else 0
     moves += buy(good, edit port, edit hold, edit cash, outlook)
@@ -85,19 +116,18 @@ fn stockpile(good: Good, edit port: Port, edit hold: Hold, edit cash: Int) -> Mo
   moves
 }
 
-// Sells every crumb that wouldn't fetch more at a later stop. So cargo that no stop wants is sold
-// off to free the hold, except to its maker, or by a ship that's waiting for a new route.
+// Sells every crumb that wouldn't fetch more at a later stop, or all that's wanted if those are the
+// orders. Cargo that no stop wants is sold off to free the hold, except to its maker, or by a ship
+// that has orders to load it or is waiting for a new route.
 fn sell(good: Good, edit port: Port, edit hold: Hold, edit cash: Int, outlook: Outlook) -> Moves {
   claim books(port, hold, cash) == old books(port, hold, cash)
 
   if port.dish.makes == good { return [] }
   is_wanted = port.dish.is_buyer_of(good)
-  if not is_wanted and (not outlook.sells_leftovers or outlook.demand_above(good, 0) > 0) {
-    return []
-  }
-
+  if not is_wanted and not outlook.is_leftover(good) { return [] }
+  sells_all = outlook.orders.unload == :everything
   var moves: Moves = []
-  while hold.count(good) > outlook.demand_above(good, port.stall(good).bid) {
+  while sells_all or hold.count(good) > outlook.demand_above(good, port.stall(good).bid) {
     if not port.sell(good, edit hold, edit cash) { break }
     if not is_wanted { continue }
     port.delivered += 1
@@ -107,12 +137,11 @@ fn sell(good: Good, edit port: Port, edit hold: Hold, edit cash: Int, outlook: O
   moves
 }
 
-// The crew carries up to a shipload of each good from an open warehouse to this port's own market,
-// and then loads what the other stops want.
-fn draw_on_warehouse(edit port: Port, edit hold: Hold, edit cash: Int, outlook: Outlook) -> Moves {
+// The crew carries up to a shipload of each good from an open warehouse to this port's own market.
+fn supply_market(edit port: Port, hold: Hold, edit cash: Int) -> Moves {
   claim books(port, hold, cash) == old books(port, hold, cash)
 
-  if port.warehouse is none or port.warehouse?.stockpiling is not none { return [] }
+  if not port.has_open_warehouse() { return [] }
   var moves: Moves = []
   for good in port.dish.wanted() {
     for _ in 0..min(hold.capacity, port.stall(good).bid - good.home_price) {
@@ -123,11 +152,38 @@ fn draw_on_warehouse(edit port: Port, edit hold: Hold, edit cash: Int, outlook: 
     }
   }
 
-  for good in Good.all.filter(it => port.stored(it) > 0) {
+  moves
+}
+
+// Loads what the other stops want, from an open warehouse and then from the market.
+fn load_for_route(edit port: Port, edit hold: Hold, edit cash: Int, outlook: Outlook) -> Moves {
+  claim books(port, hold, cash) == old books(port, hold, cash)
+
+  var moves: Moves = []
+  for good in Good.all.filter(it => port.has_open_warehouse() and port.stored(it) > 0) {
     invariant books(port, hold, cash) == old books(port, hold, cash)
 
     demand = outlook.demand_above(good, good.home_price)
     while hold.count(good) < demand and port.fetch(good, edit hold) { moves.push(:loaded(good)) }
+  }
+
+  if port.dish.makes is some(good) { moves += buy(good, edit port, edit hold, edit cash, outlook) }
+  moves
+}
+
+// Loads until the quota is aboard, from an open warehouse and then from the market, at any price.
+fn top_up(good: Good, quota: Quota, edit port: Port, edit hold: Hold, edit cash: Int) -> Moves {
+  claim books(port, hold, cash) == old books(port, hold, cash)
+
+  var moves: Moves = []
+  if port.has_open_warehouse() {
+    while hold.count(good) < quota and port.fetch(good, edit hold) { moves.push(:loaded(good)) }
+  }
+
+  if port.dish.makes == good {
+    while hold.count(good) < quota and port.buy(good, edit hold, edit cash) {
+      moves.push(:loaded(good))
+    }
   }
 
   moves

@@ -1,3 +1,4 @@
+import ./cargo { Load, Unload }
 import ./menu { Dish }
 import ./point { Point }
 import ./port { Warehouse }
@@ -121,4 +122,95 @@ test "a captain reports what goes into a stockpile" {
   visit.port.warehouse = Warehouse { stockpiling: :crumbs }
   expect visit.trade_before([:sugar])
     == [:delivered_from_hold(:crumbs), :loaded(:crumbs), :delivered_from_hold(:crumbs)]
+}
+
+// Trades on a route of this port and these others, which are as they were served.
+fn Visit.trade_as_told(edit self, stops: [Dish], orders: CargoOrders) {
+  ports = Map.of(stops, dish => (dish, Port(dish, Point {})))
+  outlook = Outlook.along([@port.dish] + stops, orders, @port.dish, ports)
+  trade(edit @port, edit @hold, edit @cash, outlook)
+}
+
+fn told(
+  dish: Dish,
+  load: Load = :captains_choice,
+  unload: Unload = :captains_choice,
+) -> CargoOrders {
+  Map.of([dish], it => (it, StopOrders { load, unload }))
+}
+
+test "a captain tops up to the quota, though no stop wants the good" {
+  (aboard, after, cost) = each((0, 3, 30), (2, 3, 9), (3, 3, 0), (7, 7, 0))
+  var visit = Visit { ..visit_to(:butter), hold: filled(10, :butter, aboard) }
+  visit.trade_as_told([:salt], told(:butter, load: :up_to(3, :butter)))
+  expect visit.hold.count(:butter) == after and visit.cash == 1000 - cost
+}
+
+test "topping up stops for want of room or money, and not at any price" {
+  (room, cash, bought) = each((10, 2000, 10), (40, 71, 2), (40, 2000, 30))
+  var visit = Visit { ..visit_to(:cheese), hold: Hold(room), cash }
+  visit.trade_as_told([:tart], told(:cheese, load: :up_to(30, :cheese)))
+  expect visit.hold.count(:cheese) == bought
+}
+
+test "an open warehouse supplies its market first, and then the quota, and nothing else is loaded" {
+  var visit = visit_to(:bread)
+  visit.port.warehouse = Warehouse { stock: filled(120, :soup, 14) }
+  visit.trade_as_told([:roast, :butter], told(:bread, load: :up_to(6, :soup)))
+  expect visit.cash == 1000 + 335 and visit.hold.count(:soup) == 4 and visit.hold.total() == 4
+}
+
+test "a stockpile gives nothing up for a quota, and nothing is bought for it under a Load order" {
+  (load, aboard) = each((Load.up_to(3, :crumbs), 3), (Load.up_to(3, :soup), 0), (Load.nothing, 0))
+  var visit = Visit { ..visit_to(:bread), hold: filled(10, :crumbs, 2) }
+  visit.port.warehouse = Warehouse { stock: filled(120, :soup, 5), stockpiling: :crumbs }
+  visit.trade_as_told([:butter], told(:bread, load: load))
+  expect (visit.port.stored(:crumbs), visit.port.stored(:soup)) == (2, 5)
+  expect visit.hold.total() == aboard and visit.port.stall(:crumbs).bid == 6 + aboard
+}
+
+test "an open warehouse supplies its market, though the ship loads and unloads nothing" {
+  var visit = Visit { ..visit_to(:bread), hold: filled(10, :butter, 2) }
+  visit.port.warehouse = Warehouse { stock: filled(120, :soup, 25) }
+  visit.trade_as_told([:roast, :butter], told(:bread, load: :nothing, unload: :nothing))
+  expect visit.cash == 1000 + 335 and visit.hold == filled(10, :butter, 2)
+}
+
+test "Unload all saves nothing for a later stop, until the price is nothing" {
+  (aboard, left) = each((10, 0), (40, 6))
+  var visit = Visit { ..visit_to(:salt), hold: filled(40, :soup, aboard) }
+  visit.trade_as_told([:roast], told(:salt, unload: :everything))
+  expect visit.hold.count(:soup) == left and visit.port.delivered == aboard - left
+}
+
+test "Unload all stockpiles first, sells off leftovers, and keeps what only a later stop wants" {
+  var visit = Visit { ..visit_to(:salt), hold: filled(10, :soup, 4) }
+  expect visit.hold.load(:butter) and visit.hold.load(:roe)
+  visit.port.warehouse = Warehouse { stock: filled(120, :soup, 117), stockpiling: :soup }
+  visit.trade_as_told([:bread], told(:salt, unload: :everything))
+  expect visit.port.stored(:soup) == 120 and visit.hold.goods() == [:butter]
+  expect visit.cash == 1000 + 34 + 28
+}
+
+test "Unload nothing sells, sells off and stores nothing, and buys nothing for the stockpile" {
+  var visit = Visit { ..visit_to(:bread), hold: filled(10, :crumbs, 2) }
+  expect visit.hold.load(:butter) and visit.hold.load(:roe)
+  visit.port.warehouse = Warehouse { stockpiling: :crumbs }
+  before = copy visit
+  visit.trade_as_told([:salt], told(:bread, unload: :nothing))
+  expect visit == before
+}
+
+test "a stop that unloads nothing isn't counted on as a buyer or a stockpile" {
+  var ports = Map.of([Dish.bread], dish => (dish, Port(dish, Point {})))
+  ports[:bread].warehouse = Warehouse { stockpiling: :butter }
+  outlook = Outlook.along([:butter, :bread], told(:bread, unload: :nothing), :butter, ports)
+  expect outlook.demand_above(:butter, 0) == 0
+}
+
+test "a good that's to be loaded anywhere isn't sold off, but is sold where it's wanted" {
+  (dish, left) = each((Dish.sugar, 2), (Dish.salt, 2), (Dish.bread, 0))
+  var visit = Visit { ..visit_to(dish), hold: filled(10, :butter, 2) }
+  visit.trade_as_told([:butter], told(:butter, load: :up_to(1, :butter)))
+  expect visit.hold.count(:butter) == left
 }

@@ -44,7 +44,7 @@ fn rehearse(route: [Dish], ship: Ship, game: Game) -> List<(Dish, Move)> {
     here = trip.port
     if trip.advance(ports[here].place, ship.hull.speed) {
       var cash = money_enough
-      outlook = Outlook.along(route, here, ports)
+      outlook = Outlook.along(route, Map(), here, ports)
       moves += captain.trade(edit ports[here], edit hold, edit cash, outlook).map(it => (here, it))
       calls_left -= 1
     }

@@ -394,7 +394,7 @@ fn Game.sail(edit self, index: Int) {
   edit ship = @ships[index]
   here = ship.voyage.port
   if not ship.voyage.advance(@ports[here].place, ship.hull.speed) { return }
-  outlook = Outlook.along(ship.voyage.route, here, @ports)
+  outlook = Outlook.along(ship.voyage.route, Map(), here, @ports)
   ship.call_at(edit @ports[here], edit @bowl, outlook, @tick)
 }
 

@@ -80,6 +80,10 @@ pub fn Port.supplies(self) -> List<Good> {
   Good.all.filter(good => @dish.makes == good or (is_open and @stored(good) > 0))
 }
 
+pub fn Port.has_open_warehouse(self) -> Bool {
+  @warehouse is some(warehouse) and warehouse.stockpiling is none
+}
+
 pub fn Port.stored(self, good: Good) -> Int { @warehouse?.stock.count(good) else 0 }
 
 pub spec fn Port.has_wares_of(self, before: Port) -> Bool {
