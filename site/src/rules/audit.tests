@@ -5,7 +5,7 @@ import ./game { Game }
 import ./menu { Dish, Good }
 import ./point { Point }
 import ./ship { Hull }
-import ./whims { any_order }
+import ./whims { any_change_of_cargo, any_order }
 
 table speed_of(hull: Hull) -> F64 {
   :skiff   => 7.5
@@ -100,6 +100,7 @@ fn audit_trade(before: Game, after: Game) {
 
 test "every flight, price, crumb and grain is accounted for, at every tick" (seed: Int) {
   set_time_limit(120s)
+  has_cargo_orders = each(false, true)
   var game = Game(seed), rng = random.new(seed)
 
   // This route pays for the orders that follow, and only some ships are home in time.
@@ -107,6 +108,10 @@ test "every flight, price, crumb and grain is accounted for, at every tick" (see
   recall_tick = 4700 + rng.below(100)
   while not game.is_over() {
     if game.tick > 600 and rng.below(20) == 0 { _ = game.obey(any_order(game, edit rng)) }
+    if has_cargo_orders and game.tick > 600 and rng.below(20) == 0 {
+      expect game.obey(any_change_of_cargo(game, edit rng))
+    }
+
     if game.tick == recall_tick { expect game.obey(:recall) }
     before = copy game
     game.step()

@@ -3,7 +3,7 @@ import random
 import ./game { Game, next_call }
 import ./menu { Dish }
 import ./orders { Order }
-import ./whims { any_of, any_route, any_sailing_order }
+import ./whims { any_change_of_cargo, any_of, any_route, any_sailing_order }
 
 fn give_at(edit game: Game, tick: Int, orders: [Order]) {
   game.run_until(tick)
@@ -99,6 +99,7 @@ test "whatever is ordered, a ship stays 13 ticks at a call, and trades no sooner
   expect game.obey(:buy_ship)
   while not game.is_over() {
     if rng.below(8) == 0 { expect game.obey(any_sailing_order(game, edit rng)) }
+    if rng.below(8) == 0 { expect game.obey(any_change_of_cargo(game, edit rng)) }
     game.step()
     for i, ship in game.ships {
       has_docked = ship.receipt?.tick == game.tick

@@ -1,4 +1,4 @@
-import ./cargo { Load, Unload }
+import ./cargo { Load, told }
 import ./menu { Dish }
 import ./point { Point }
 import ./port { Warehouse }
@@ -129,14 +129,6 @@ fn Visit.trade_as_told(edit self, stops: [Dish], orders: CargoOrders) {
   ports = Map.of(stops, dish => (dish, Port(dish, Point {})))
   outlook = Outlook.along([@port.dish] + stops, orders, @port.dish, ports)
   trade(edit @port, edit @hold, edit @cash, outlook)
-}
-
-fn told(
-  dish: Dish,
-  load: Load = :captains_choice,
-  unload: Unload = :captains_choice,
-) -> CargoOrders {
-  Map.of([dish], it => (it, StopOrders { load, unload }))
 }
 
 test "a captain tops up to the quota, though no stop wants the good" {

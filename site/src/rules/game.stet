@@ -136,6 +136,7 @@ pub fn Game.obey(edit self, order: Order) -> Bool {
     :buy_ship => @launch_ship()
     :refit(index) => @ships[index].refit()
     :set_route(index, stops) => @ships[index].voyage.follow(stops)
+    :set_cargo(index, orders) => @ships[index].voyage.set_cargo_orders(orders)
     :bank(index) => @ships[index].voyage.bank()
     :recall => for edit ship in @ships { ship.voyage.recall() }
     :resume => for edit ship in @ships { ship.voyage.resume() }
@@ -394,7 +395,7 @@ fn Game.sail(edit self, index: Int) {
   edit ship = @ships[index]
   here = ship.voyage.port
   if not ship.voyage.advance(@ports[here].place, ship.hull.speed) { return }
-  outlook = Outlook.along(ship.voyage.route, Map(), here, @ports)
+  outlook = Outlook.along(ship.voyage.route, ship.voyage.cargo_orders, here, @ports)
   ship.call_at(edit @ports[here], edit @bowl, outlook, @tick)
 }
 

@@ -1,6 +1,8 @@
 // Everything that the player can do, what it costs, and when it's allowed.
+import ./cargo { CargoOrders, StopOrders }
 import ./game { Game, ship_names }
 import ./menu { Dish, Good }
+import ./port { Port }
 import ./ship { Ship }
 
 pub const warehouse_price = 400
@@ -13,6 +15,7 @@ pub type Order =
   | buy_ship
   | refit(ship: Int)
   | set_route(ship: Int, stops: List<Dish>)
+  | set_cargo(ship: Int, orders: CargoOrders)
   | bank(ship: Int)
   | recall
   | resume
@@ -39,7 +42,7 @@ pub fn Order.is_allowed_in(self, game: Game) -> Bool {
 
 pub spec fn Order.is_for_ship(self, index: Int) -> Bool {
   match self {
-    :refit(ship) | :set_route(ship, _) | :bank(ship) => ship == index
+    :refit(ship) | :set_route(ship, _) | :set_cargo(ship, _) | :bank(ship) => ship == index
     :recall | :resume => true
     else => false
   }
@@ -57,6 +60,8 @@ pub spec fn Order.has_left_the_rest(self, before: Ship, after: Ship) -> Bool {
   (was, now) = (before.voyage, after.voyage)
   (self is :refit(_) or after.hull == before.hull)
     and (self is :set_route(_, _) or now.has_route_of(was))
+    and (self is :set_route(_, _) | :set_cargo(_, _)
+      or identical(now.cargo_orders, was.cargo_orders))
     and (self is :set_route(_, _) | :recall | :resume or now.is_recalled == was.is_recalled)
     and (self is :set_route(_, _) | :recall | :bank(_) or now.has_course_of(was))
     and (self is :set_route(_, _) or not was.is_home() or now.has_course_of(was))
@@ -77,6 +82,9 @@ pub spec fn Order.was_carried_out(self, before: Game, after: Game) -> Bool {
       and stops.first() is some(first)
       and voyage.is_sent_to(first)
       and not voyage.is_recalled
+      and voyage.cargo_orders.is_empty()
+    :set_cargo(index, orders) =>
+      after.ships.get(index) is some(ship) and identical(ship.voyage.cargo_orders, orders)
     :bank(index) => after.ships.get(index) is some(ship) and ship.voyage.is_sent_home()
     :recall => every ship in after.ships { ship.voyage.is_recalled and ship.voyage.is_sent_home() }
     :resume => every ship in after.ships { not ship.voyage.is_recalled }
@@ -91,6 +99,9 @@ fn Order.makes_sense_in(self, game: Game) -> Bool {
     :buy_ship => game.ships.size < ship_names.size
     :refit(ship) | :bank(ship) => 0 <= ship < game.ships.size
     :set_route(ship, stops) => 0 <= ship < game.ships.size and is_route(stops, game)
+    :set_cargo(index, orders) => game.ships.get(index) is some(ship) and orders.all((stop, it) => {
+      ship.voyage.route.has(stop) and can_be_given_at(game.ports[stop], it)
+    })
     :recall | :resume => true
     :build_warehouse(dish) =>
       dish != :sugar and game.ports.has(dish) and not game.has_warehouse(dish)
@@ -100,4 +111,9 @@ fn Order.makes_sense_in(self, game: Game) -> Bool {
 
 fn is_route(stops: [Dish], game: Game) -> Bool {
   stops.size >= 2 and Set.of(stops).size == stops.size and stops.all(stop => game.ports.has(stop))
+}
+
+fn can_be_given_at(port: Port, orders: StopOrders) -> Bool {
+  if port.dish == :sugar { return false }
+  if orders.load is :up_to(_, good) { port.can_be_told_to_load(good) } else { true }
 }

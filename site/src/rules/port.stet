@@ -84,6 +84,10 @@ pub fn Port.has_open_warehouse(self) -> Bool {
   @warehouse is some(warehouse) and warehouse.stockpiling is none
 }
 
+pub fn Port.can_be_told_to_load(self, good: Good) -> Bool {
+  @dish.makes == good or @warehouse is not none
+}
+
 pub fn Port.stored(self, good: Good) -> Int { @warehouse?.stock.count(good) else 0 }
 
 pub spec fn Port.has_wares_of(self, before: Port) -> Bool {

@@ -1,4 +1,5 @@
 // Works out which hauls are worth making, for the player to read.
+import ./cargo
 import ./clock
 import ./game { Game }
 import ./menu { Dish, Good }
@@ -39,7 +40,9 @@ pub fn needs_route(ship: Ship, game: Game) -> Bool {
   route = ship.voyage.route
   if ship.voyage.is_recalled { return false }
   can_deliver = ship.hold.goods().any(good => route.any(it => game.ports[it].has_use_for(good)))
-  route.size < 2 or (possible_hauls(route, game).is_empty() and not can_deliver)
+  is_told_to_load = not cargo.goods_to_load(ship.voyage.cargo_orders).is_empty()
+  route.size < 2
+    or (possible_hauls(route, game).is_empty() and not can_deliver and not is_told_to_load)
 }
 
 pub fn first_idle_ship(game: Game) -> Int? {

@@ -1,3 +1,4 @@
+import ./cargo { CargoOrders }
 import ./menu { Dish }
 import ./point { Point }
 import ./port { Port }
@@ -16,6 +17,7 @@ pub type Voyage {
   pub readonly port: Dish = :sugar,
   pub readonly motion: Motion = :docked(0),
   pub readonly route: List<Dish> = [],
+  pub readonly cargo_orders: CargoOrders = Map(),
   pub readonly is_recalled: Bool = false,
   next: Size = 0,
 
@@ -25,6 +27,8 @@ pub type Voyage {
   has_new_route: Bool = false,
 }
   claim not (@is_banking and @port == :sugar and @motion != :flying)
+  // Cargo orders are only ever for stops on the route, and never for the sugar bowl.
+  claim every dish, _ in @cargo_orders { dish != :sugar and @route.has(dish) }
 
 pub fn Voyage.new(place: Point) -> Voyage { Voyage { place } }
 
@@ -79,11 +83,18 @@ pub fn Voyage.follow(edit self, route: [Dish]) {
   require route.size > 0
 
   @route = route
+  @cargo_orders = Map()
   @next = 0
   @is_recalled = false
   @is_banking = false
   @has_new_route = true
   @set_course()
+}
+
+pub fn Voyage.set_cargo_orders(edit self, orders: CargoOrders) {
+  proved require every dish, _ in orders { dish != :sugar and @route.has(dish) }
+
+  @cargo_orders = orders
 }
 
 pub fn Voyage.bank(edit self) {
@@ -206,6 +217,7 @@ pub fn Voyage.adapt_to(edit self, ports: Ports) {
 
   @next = @route[..min(@next, @route.size)].count(stop => ports.has(stop))
   @route.retain(stop => ports.has(stop))
+  @cargo_orders.retain((stop, _) => ports.has(stop))
   if not ports.has(@port) { @head_for(nearest_port(ports, @place)) }
 
   // A ship that came to the bowl to bank may find that the bowl is now due.
