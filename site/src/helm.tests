@@ -36,14 +36,16 @@ test "picking a stop again takes it off, and one stop isn't a route" {
   expect tab.is_disabled("Set sail")
   tab.drag(dish("Breadford"), dish("Butterwick"))
   expect text_of(tab, "#summary")
-    == "Hauls soup to Breadford and crumbs to Soupthampton. Leaves butter behind. A lap takes 25 s."
+    == "Hauls soup to Breadford and crumbs to Soupthampton. Leaves butter behind. A lap takes 25 s. "
+      + "Earns about 910 a minute."
 }
 
 test "the summary doesn't promise salt that the ship never has room for" {
   tab = sit_down()
   for town in ["Breadford", "Butterwick", "Saltcombe"] { tab.click(dish(town)) }
   expect text_of(tab, "#summary")
-    == "Hauls crumbs to Butterwick and butter to Breadford. Leaves salt behind. A lap takes 24 s."
+    == "Hauls crumbs to Butterwick and butter to Breadford. Leaves salt behind. A lap takes 24 s. "
+      + "Earns about 850 a minute."
 }
 
 test "the summary goes by the hull and the cargo of whichever ship is selected" {
@@ -53,11 +55,12 @@ test "the summary goes by the hull and the cargo of whichever ship is selected" 
 
   // The two are 270 apart, which is 39 ticks for a brig and 36 for a skiff. A call takes 13.
   expect text_of(tab, "#summary")
-    == "No stop wants what another sells. A lap takes 11 s, and banks the takings."
+    == "No stop wants what another sells. A lap takes 11 s, and banks the takings. "
+      + "Earns nothing."
   tab.click("Peppercorn")
   expect tab.is_visible("Route for Peppercorn")
   expect text_of(tab, "#summary")
-    == "Hauls crumbs to Butterwick. A lap takes 10 s, and banks the takings."
+    == "Hauls crumbs to Butterwick. A lap takes 10 s, and banks the takings. " + "Earns nothing."
   tab.click("Set sail")
   expect tab.texts(css(".route"))[0] == "Butterwick → Sugar Bowl"
 }
@@ -140,7 +143,8 @@ test "the summary and Set sail stay on a phone's screen, up to the longest route
   expect not tab.overflows_horizontally(css("html"))
   expect text_of(tab, "#summary")
     == "Hauls butter to Spudleigh, gravy to Spudleigh and mash to Roastock. "
-      + "Leaves crumbs, salt, cress and berries behind. A lap takes 64 s, and banks the takings."
+      + "Leaves crumbs, salt, cress and berries behind. A lap takes 64 s, and banks the takings. "
+      + "Earns about 860 a minute."
   tab.click("Set sail")
   expect text_of(tab, ".doing") == "Bound for Butterwick"
 }

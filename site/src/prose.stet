@@ -1,4 +1,5 @@
 // The sentences that the page makes up from the state of the game.
+import ./rules/cargo { CargoOrders }
 import ./rules/forecast { Forecast }
 import ./rules/game { Game }
 import ./rules/menu { Dish, Good }
@@ -12,21 +13,28 @@ pub fn listed(names: [Text]) -> Text {
 
 pub fn towns(dishes: [Dish]) -> Text { listed(dishes.map(dish => Text(dish.town))) }
 
-pub fn route_summary(stops: [Dish], ship: Ship, game: Game) -> Text {
+pub fn route_summary(stops: [Dish], orders: CargoOrders, ship: Ship, game: Game) -> Text {
   if stops.size < 2 {
     return "Pick two or more dishes, in the order of call. The dinner will wait."
   }
 
-  cargo = cargo_summary(Forecast(stops, ship, game))
+  forecast = Forecast(stops, orders, ship, game)
   banking = if stops.has(:sugar) { ", and banks the takings" } else { "" }
-  "{cargo} A lap takes {trades.lap_seconds(stops, ship.hull, game)} s{banking}."
+  lap = "A lap takes {trades.lap_seconds(stops, ship.hull, game)} s{banking}."
+  "{cargo_summary(forecast)} {lap} {earnings_summary(forecast.earnings)}"
 }
 
-fn cargo_summary(cargo: Forecast) -> Text {
+fn earnings_summary(earnings: Int) -> Text {
+  if earnings == 0 { return "Earns nothing." }
+  verb = if earnings > 0 { "Earns" } else { "Costs" }
+  "{verb} about {earnings.abs().with_commas()} a minute."
+}
+
+fn cargo_summary(forecast: Forecast) -> Text {
   var sentences = List<Text>()
-  if not cargo.hauls.is_empty() { sentences.push(hauls_summary(cargo.hauls)) }
-  if not cargo.left_behind.is_empty() {
-    sentences.push("Leaves {listed(cargo.left_behind.map(good => Text(good.name)))} behind.")
+  if not forecast.hauls.is_empty() { sentences.push(hauls_summary(forecast.hauls)) }
+  if not forecast.left_behind.is_empty() {
+    sentences.push("Leaves {listed(forecast.left_behind.map(good => Text(good.name)))} behind.")
   }
 
   if sentences.is_empty() { "No stop wants what another sells." } else { sentences.join(" ") }

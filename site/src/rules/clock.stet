@@ -1,6 +1,7 @@
 // The dinner's clock, which counts ticks from the moment that the soup is served.
 
 pub const ticks_per_second = 10
+pub const ticks_per_minute = 60 * ticks_per_second
 pub const course_ticks = 120 * ticks_per_second
 pub const coffee_tick = 4 * course_ticks
 

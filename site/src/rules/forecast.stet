@@ -1,5 +1,7 @@
-// Works out what a ship would deliver on a route, by having its captain sail copies of the ports.
+// Works out what a ship would deliver and earn on a route, by having its captain sail copies of the
+// ports.
 import ./captain { Move, Outlook }
+import ./cargo { CargoOrders }
 import ./clock
 import ./game { Game }
 import ./menu { Dish, Good }
@@ -12,10 +14,14 @@ const laps = 3
 // Far more than a captain can spend at one call.
 const money_enough = 1_000_000
 
-pub data Forecast { hauls: List<(Good, Dish)>, left_behind: List<Good> }
+// `earnings` is for a minute, to the nearest ten, and is negative for a loss.
+pub data Forecast { hauls: List<(Good, Dish)>, left_behind: List<Good>, earnings: Int }
 
-pub fn Forecast.new(route: [Dish], ship: Ship, game: Game) -> Forecast {
-  moves = rehearse(route, ship, game)
+data Call { tick: Int, stop: Dish, moves: List<Move>, takings: Int }
+
+pub fn Forecast.new(route: [Dish], orders: CargoOrders, ship: Ship, game: Game) -> Forecast {
+  calls = rehearse(route, orders, ship, game)
+  moves = calls.flat_map(call => call.moves.map(move => (call.stop, move)))
 
   // Hauls go by where the route first offers their good, and then by their stop.
   offered = route.flat_map(stop => game.ports[stop].supplies())
@@ -30,23 +36,38 @@ pub fn Forecast.new(route: [Dish], ship: Ship, game: Game) -> Forecast {
     possible.any(haul => haul.0 == good) and not hauls.any(haul => haul.0 == good)
   })
 
-  Forecast { hauls, left_behind }
+  // The first lap isn't counted, since it starts with whatever happens to be aboard.
+  takings = calls[route.size + 1..].sum(call => call.takings)
+  ticks = calls[laps * route.size].tick - calls[route.size].tick
+  Forecast { hauls, left_behind, earnings: rate_a_minute(takings, ticks) }
 }
 
-// The captain's moves and where each was made, from a call at the first stop at this very tick to
-// the call there that ends the last lap. Nothing else happens meanwhile, except that prices drift.
-fn rehearse(route: [Dish], ship: Ship, game: Game) -> List<(Dish, Move)> {
+fn rate_a_minute(takings: Int, ticks: Int) -> Int {
+  require ticks > 0
+
+  // It's the nearest ten, and a half goes away from zero.
+  spec error = result * ticks - takings * clock.ticks_per_minute
+  claim result % 10 == 0
+  claim if takings >= 0 { -5 * ticks < error <= 5 * ticks } else { -5 * ticks <= error < 5 * ticks }
+
+  tens = (takings.abs() * clock.ticks_per_minute + 5 * ticks) / (10 * ticks)
+  if takings < 0 { -10 * tens } else { 10 * tens }
+}
+
+// The calls from one at the first stop at this very tick to the one there that ends the last lap.
+// Nothing else happens meanwhile, except that prices drift.
+fn rehearse(route: [Dish], orders: CargoOrders, ship: Ship, game: Game) -> List<Call> {
   var ports = Map.of(route, stop => (stop, game.ports[stop])), hold = copy ship.hold
   var trip = Voyage(ports[route[0]].place), tick = game.tick
   trip.follow(route)
-  var moves = List<(Dish, Move)>(), calls_left = laps * route.size + 1
-  while calls_left > 0 {
+  var calls = List<Call>()
+  while calls.size <= laps * route.size {
     here = trip.port
     if trip.advance(ports[here].place, ship.hull.speed) {
       var cash = money_enough
-      outlook = Outlook.along(route, Map(), here, ports)
-      moves += captain.trade(edit ports[here], edit hold, edit cash, outlook).map(it => (here, it))
-      calls_left -= 1
+      outlook = Outlook.along(route, orders, here, ports)
+      moves = captain.trade(edit ports[here], edit hold, edit cash, outlook)
+      calls.push(Call { tick, stop: here, moves, takings: cash - money_enough })
     }
 
     tick += 1
@@ -55,7 +76,7 @@ fn rehearse(route: [Dish], ship: Ship, game: Game) -> List<(Dish, Move)> {
     }
   }
 
-  moves
+  calls
 }
 
 fn is_delivered(good: Good, stop: Dish, moves: [(Dish, Move)]) -> Bool {
@@ -69,3 +90,6 @@ fn comes_only_from_aboard(good: Good, stop: Dish, moves: [(Dish, Move)]) -> Bool
   not moves[first_load..].has((stop, :delivered_from_hold(good)))
     and not moves.has((stop, :delivered_from_warehouse(good)))
 }
+
+expect [-625, -624, -5, -4, 4, 5, 625].map(rate => rate_a_minute(rate, 600))
+  == [-630, -620, -10, 0, 0, 10, 630]

@@ -1,3 +1,4 @@
+import ./cargo { CargoOrders }
 import ./ship { laden }
 
 fn sailing(route: [Dish]) -> Game {
@@ -17,26 +18,32 @@ pub fn with_warehouse(take game: Game, dish: Dish, take warehouse: Warehouse) ->
   game
 }
 
-// Sails three laps in the real game, with the diners and the other ships taken away. Returns the
-// port of each call, as it was before and after. This is the model for a route's summary.
-pub fn calls_in_three_laps(route: [Dish], ship: Ship, dinner: Game) -> List<(Port, Port)> {
+// A call's port as it was before and after, and the ticks and the ship's profit up to then.
+pub data SeenCall { before: Port, after: Port, ticks: Int, profit: Int }
+
+// Sails three laps in the real game, with the diners and the other ships taken away. This is the
+// model for a route's summary.
+pub fn calls_in_three_laps(route: [Dish], orders: CargoOrders, ship: Ship, dinner: Game) -> List<SeenCall> {
   evening = Evening { first_places: Map.of(dinner.dishes(), it => (it, dinner.ports[it].place)) }
   var sailor = ship
   sailor.voyage = voyage.Voyage(dinner.ports[route[0]].place)
   sailor.voyage.follow(route)
   var game = Game { ..dinner, evening, ships: [sailor], bowl: 10_000_000 }
+  expect game.obey(:set_cargo(0, orders))
   game.sail_fleet()
-  var calls: List<(Port, Port)> = [(dinner.ports[route[0]], game.ports[route[0]])]
+  var ticks = 0
+  var calls: List<SeenCall> = [SeenCall { before: dinner.ports[route[0]], after: game.ports[route[0]], ticks, profit: game.ships[0].profit }]
   lull = dinner.tick - dinner.tick % clock.clearing_ticks
-  while calls.count(call => call.0.dish == route[0]) < 4 {
+  while calls.count(call => call.before.dish == route[0]) < 4 {
     // The clock is put back by whole seconds, so the waiter never comes.
     game.tick = lull + game.tick % clock.ticks_per_second
     var unvisited = Game { ..game, ships: [] }
     game.step()
+    ticks += 1
     if game.ships[0].voyage.motion != :docked(voyage.docking_ticks) { continue }
     unvisited.step()
     here = game.ships[0].voyage.port
-    calls.push((unvisited.ports[here], game.ports[here]))
+    calls.push(SeenCall { before: unvisited.ports[here], after: game.ports[here], ticks, profit: game.ships[0].profit })
   }
 
   calls

@@ -60,7 +60,7 @@ view Draft(stops: List<Dish>) {
         view row(stop) { <span class="stop">{stop.town}</span> }
       </Sortable>
     </div>
-    <p id="summary" role="status">{prose.route_summary(stops, @ship, session.game)}</p>
+    <p id="summary" role="status">{prose.route_summary(stops, Map(), @ship, session.game)}</p>
   </div>
   <button class="ghost" on.click={helm.cancel()}>"Cancel"</button>
   <button class="primary" disabled={stops.size < 2} on.click={helm.set_sail()}>"Set sail"</button>
