@@ -58,6 +58,12 @@ pub fn doing(ship: Ship, game: Game) -> Text {
   if voyage.is_at(heading) { "At {heading.town}" } else { "Bound for {heading.town}" }
 }
 
+pub fn last_minute(ship: Ship, game: Game) -> Text {
+  made = ship.made_in_last_minute(game.tick)
+  verb = if made < 0 { "Spent" } else { "Made" }
+  "{verb} {made.abs().with_commas()} in the last minute"
+}
+
 pub fn fate(dish: Dish) -> Text {
   if dish.cleared_at() is none {
     "Stays until coffee"

@@ -98,6 +98,13 @@ fn audit_trade(before: Game, after: Game) {
   expect after.bowl + after.sugar_aloft() == before.bowl + before.sugar_aloft() + takings
 }
 
+// A ship that was launched within the minute had made nothing before it.
+fn audit_last_minute(profits_a_minute_ago: [Int], game: Game) {
+  for i, ship in game.ships {
+    expect ship.made_in_last_minute(game.tick) == ship.profit - (profits_a_minute_ago.get(i) else 0)
+  }
+}
+
 test "every flight, price, crumb and grain is accounted for, at every tick" (seed: Int) {
   set_time_limit(120s)
   has_cargo_orders = each(false, true)
@@ -106,6 +113,7 @@ test "every flight, price, crumb and grain is accounted for, at every tick" (see
   // This route pays for the orders that follow, and only some ships are home in time.
   expect game.obey(:set_route(0, [:salt, :soup, :bread, :sugar]))
   recall_tick = 4700 + rng.below(100)
+  var profits: List<List<Int>> = [[0]]
   while not game.is_over() {
     if game.tick > 600 and rng.below(20) == 0 { _ = game.obey(any_order(game, edit rng)) }
     if has_cargo_orders and game.tick > 600 and rng.below(20) == 0 {
@@ -117,5 +125,7 @@ test "every flight, price, crumb and grain is accounted for, at every tick" (see
     game.step()
     audit_flights(before, game)
     audit_trade(before, game)
+    profits.push(game.ships.map(ship => ship.profit))
+    audit_last_minute(profits[max(0, game.tick - 600)], game)
   }
 }

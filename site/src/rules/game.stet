@@ -414,7 +414,7 @@ fn Game.pour_coffee(edit self) {
     == old @ports[:sugar].twice_the_climbs() - @ports[:sugar].twice_the_climbs()
 
   for edit ship in @ships {
-    if ship.voyage.is_home() { ship.sell_up(edit @ports[:sugar], edit @bowl) }
+    if ship.voyage.is_home() { ship.sell_up(edit @ports[:sugar], edit @bowl, @tick) }
   }
 
   prove every dish: Dish {

@@ -1,4 +1,5 @@
 import ./captain { Outlook }
+import ./clock
 import ./hold { Hold }
 import ./ledger { books }
 import ./menu { Good }
@@ -18,6 +19,8 @@ pub fn Hull.larger(self) -> Hull? { Hull.all.get(Int(self) + 1) }
 // What came of a ship's latest call. `takings` is negative if it spent more than it earned.
 pub data Receipt { tick: Int, place: Point, takings: Int, banked: Int }
 
+data Takings { tick: Int, amount: Int }
+
 pub type Ship {
   pub readonly name: Text,
   pub voyage: Voyage,
@@ -26,6 +29,7 @@ pub type Ship {
   pub readonly strongbox: Size = 0,
   pub readonly profit: Int = 0,
   pub readonly receipt: Receipt? = none,
+  recent: List<Takings> = [],
 }
   claim @hold.capacity == @hull.capacity
 
@@ -43,6 +47,17 @@ pub spec fn Ship.has_same_load(self, before: Ship) -> Bool {
 pub spec fn Ship.has_traded_only_in_port(self, before: Ship) -> Bool {
   if @voyage.is_home() { return true }
   @paid_in() <= before.paid_in() and (@voyage.has_just_docked() or @has_same_load(before))
+}
+
+// Sales less purchases, of less than a minute before `now`.
+pub fn Ship.made_in_last_minute(self, now: Int) -> Int {
+  @recent.sum(it => if it.tick > now - clock.ticks_per_minute { it.amount } else { 0 })
+}
+
+fn Ship.record_takings(edit self, amount: Int, tick: Int) {
+  @profit += amount
+  @recent.retain(it => it.tick > tick - clock.ticks_per_minute)
+  @recent.push(Takings { tick, amount })
 }
 
 pub fn Ship.refit(edit self) {
@@ -70,18 +85,18 @@ pub fn Ship.call_at(edit self, edit port: Port, edit bowl: Size, outlook: Outloo
     banked: max(0, in_bowl - bowl),
   }
 
-  @profit += cash - funds
+  @record_takings(cash - funds, tick)
   @strongbox = cash - in_bowl
   bowl = in_bowl
 }
 
 // At coffee, a ship that's at the sugar bowl sells it whatever is still aboard.
-pub fn Ship.sell_up(edit self, edit port: Port, edit bowl: Size) {
+pub fn Ship.sell_up(edit self, edit port: Port, edit bowl: Size, tick: Int) {
   claim books(port, @hold, bowl) == old books(port, @hold, bowl)
   claim identical(@voyage, old @voyage)
 
   var cash = 0
   captain.trade(edit port, edit @hold, edit cash, Outlook { sells_leftovers: true })
-  @profit += cash
+  @record_takings(cash, tick)
   bowl += cash
 }

@@ -50,6 +50,9 @@ view ShipCard(index: Int) {
       <Contents hold={ship.hold}/>
       <span class="strongbox">"{ship.strongbox.with_commas()} to bank"</span>
     </div>
+    <div class="line">
+      <span class="earnings muted">{prose.last_minute(ship, session.game)}</span>
+    </div>
     <div class="orders">
       <button class="small" on.click={helm.plot_for(index)}>"New route"</button>
       <button

@@ -1,6 +1,7 @@
 import test_tabs { BrowserTab, becomes_true, in_row, wait }
 import ../playing { dish, resume, sail, sit_down, text_of }
 import ../rules/journal { Given, Journal }
+import ../rules/orders { Order }
 
 with test_tabs
 
@@ -117,4 +118,11 @@ test "a button that's dimmed does nothing, though it takes the focus" {
   }
 
   expect text_of(tab, "#bowl, .doing, .contents") == "700 | Bound for Butterwick | Empty, holds 8"
+}
+
+test "a card says what its own ship made or spent, less than a minute ago" {
+  (tick, words) = each((34, "Made 0"), (35, "Spent 100"), (634, "Made 908"), (635, "Made 1,008"))
+  orders: List<Order> = [:set_route(0, [:butter, :bread]), :buy_ship]
+  tab = resume(Journal { seed: 1, tick, orders: orders.map(order => Given { tick: 0, order }) })
+  expect text_of(tab, ".earnings") == "{words} in the last minute | Made 0 in the last minute"
 }
