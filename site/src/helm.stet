@@ -1,4 +1,5 @@
 // What the player has selected, and the route that's being plotted.
+import ./rules/cargo { CargoOrders, StopOrders }
 import ./rules/menu { Dish }
 import ./rules/trades
 import ./session
@@ -8,16 +9,30 @@ pub var ship = 0
 // The dinner waits while there's a draft, so its stops can't be cleared from under it.
 pub var draft: List<Dish>? = none
 
+// The draft's cargo orders, and the stop whose orders are showing.
+pub var cargo_orders: CargoOrders = Map()
+pub var open_stop: Dish? = none
+
 pub fn reset() {
   @ship = 0
-  @draft = none
+  cancel()
 }
 
 pub fn select_ship(index: Int) { @ship = index }
 pub fn select_idle_ship() { @ship = trades.first_idle_ship(session.game) else @ship }
 
+// Starts a new route, which has no cargo orders.
 pub fn plot(stops: [Dish]) {
-  if not session.game.is_over() { @draft = stops.filter(stop => session.game.ports.has(stop)) }
+  cancel()
+  set_stops(stops)
+}
+
+// A stop that stays keeps its orders.
+pub fn set_stops(stops: [Dish]) {
+  if session.game.is_over() { return }
+  @draft = stops.filter(stop => session.game.ports.has(stop))
+  @cargo_orders.retain((stop, _) => stops.has(stop))
+  if @open_stop is some(stop) and not stops.has(stop) { @open_stop = none }
 }
 
 pub fn plot_for(index: Int) {
@@ -29,22 +44,36 @@ pub fn plot_for_newest() { plot_for(session.game.ships.size - 1) }
 
 pub fn add_stops(stops: [Dish]) {
   so_far = @draft else []
-  plot(so_far + stops.filter(stop => not so_far.has(stop)))
+  set_stops(so_far + stops.filter(stop => not so_far.has(stop)))
 }
 
 pub fn toggle_stop(dish: Dish) {
   so_far = @draft else []
-  if so_far.has(dish) { plot(so_far.filter(stop => stop != dish)) } else { add_stops([dish]) }
+  if so_far.has(dish) { set_stops(so_far.filter(stop => stop != dish)) } else { add_stops([dish]) }
 }
 
-pub fn cancel() { @draft = none }
+pub fn toggle_orders_at(stop: Dish) {
+  @open_stop = if @open_stop == stop { none } else { stop }
+}
+
+pub fn set_orders_at(stop: Dish, orders: StopOrders) {
+  @cargo_orders[stop] = orders
+  @cargo_orders.retain((_, it) => it != StopOrders {})
+}
+
+pub fn cancel() {
+  @draft = none
+  @cargo_orders = Map()
+  @open_stop = none
+}
 
 // The first route starts the dinner. The next idle ship is selected afterward, since that's likely
 // to be the next one plotted for.
 pub fn set_sail() {
   stops = @draft else return
   if not session.give(:set_route(@ship, stops)) { return }
-  @draft = none
+  if not @cargo_orders.is_empty() { session.give(:set_cargo(@ship, @cargo_orders)) }
+  cancel()
   if session.game.tick == 0 { session.play_at(session.speed) }
   select_idle_ship()
 }

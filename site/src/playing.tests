@@ -46,6 +46,16 @@ pub fn sail(tab: BrowserTab, from: Str, to: Str) {
   tab.click("Set sail")
 }
 
+pub fn pick(tab: BrowserTab, towns: [Str]) {
+  for town in towns { tab.click(dish(town)) }
+}
+
+pub fn load_up_to(tab: BrowserTab, town: Str, count: Int) {
+  tab.click("Orders at {town}")
+  tab.type("Load", "Load up to")
+  tab.type("How many", "{count}")
+}
+
 // The middle of a dish, in pixels from the canvas's corner.
 pub fn center_of(tab: BrowserTab, town: Str) -> (F64, F64) {
   (box, canvas) = (tab.bounding_box(dish(town)), tab.bounding_box(css("#table")))

@@ -1,5 +1,5 @@
 // The sentences that the page makes up from the state of the game.
-import ./rules/cargo { CargoOrders }
+import ./rules/cargo { CargoOrders, StopOrders }
 import ./rules/forecast { Forecast }
 import ./rules/game { Game }
 import ./rules/menu { Dish, Good }
@@ -45,6 +45,25 @@ fn hauls_summary(hauls: [(Good, Dish)]) -> Text {
   in_full = hauls.map(((good, stop)) => "{good.name} to {stop.town}")
   goods = Good.all.filter(good => hauls.any(haul => haul.0 == good)).map(good => Text(good.name))
   "Hauls {listed(if hauls.size <= 3 { in_full } else { goods })}."
+}
+
+// This is empty for a stop that's left to the captain.
+pub fn orders_summary(orders: StopOrders) -> Text {
+  var parts = List<Text>()
+  match orders.load {
+    :captains_choice => {}
+    :up_to(quota, good) => parts.push("Load up to {quota} {good.name}")
+    :nothing => parts.push("Load nothing")
+  }
+
+  if orders.unload != :captains_choice { parts.push(unload_title(orders.unload)) }
+  parts.join(" · ")
+}
+
+pub table unload_title(unload: cargo.Unload) -> Str {
+  :captains_choice => "Captain's choice"
+  :everything => "Unload all"
+  :nothing => "Unload nothing"
 }
 
 pub fn doing(ship: Ship, game: Game) -> Text {

@@ -18,15 +18,20 @@ p { margin: 0.2rem 0 0; line-height: 1.25 }
 
 .stops { display: flex; flex-wrap: wrap; align-items: center; gap: 0.25rem 0.75rem }
 .stops :global(ul) { min-height: 0; gap: 0.3rem }
-.stops :global(button) { margin-block: -0.2rem }
+.stops :global(li > button:first-child) { margin-block: -0.2rem }
 
 .stops :global(li) {
   gap: 0;
-  padding: 0 0.6rem 0 0.1rem;
+  padding: 0 0 0 0.1rem;
   border: 2px solid var(--ship);
   border-radius: 1rem;
   font-size: 0.9rem;
 }
+
+.chip { display: flex; align-items: center; gap: 0.35rem; padding: 0.2rem 0.6rem 0.2rem 0; background: none }
+.chip :global(svg) { flex: none; color: var(--gold) }
+.stops :global(li):has([aria-expanded="true"]) { background: color-mix(in srgb, var(--ship) 35%, transparent) }
+.told { color: var(--gold) }
 
 @media (max-width: 56rem) {
   .helm { position: sticky; top: 0.25rem; z-index: 1 }
@@ -50,11 +55,14 @@ p { margin: 0.2rem 0 0; line-height: 1.25 }
   }
 
   .words { grid-column: span 2; align-self: stretch; overflow-y: auto }
+  .words:has(.stops) { display: flex; flex-direction: column }
+  .stops { align-content: start; overflow-y: auto }
   .helm > button { grid-row: 2; padding-inline: 0.4rem }
   .helm > button:only-of-type { grid-column: span 2 }
   strong { display: block; font-size: 1rem; line-height: 1.25 }
   #summary { font-size: 0.8rem }
   .stops :global(ul) { gap: 0.15rem }
-  .stops :global(li) { padding: 0 0.35rem 0 0; font-size: 0.8rem }
-  .stops :global(button) { width: 24px; min-width: 0; height: 30px; min-height: 0; padding: 6px }
+  .stops :global(li) { padding: 0; font-size: 0.8rem }
+  .chip { gap: 0.2rem; padding-right: 0.35rem }
+  .stops :global(li > button:first-child) { width: 24px; min-width: 0; height: 30px; min-height: 0; padding: 6px }
 }

@@ -1,8 +1,11 @@
 import extra/sortable { Sortable }
+import icons { Icon }
+import ./stop_orders { StopOrdersForm }
 import ../advice
 import ../helm
 import ../paint/fleet
 import ../prose
+import ../rules/cargo
 import ../rules/menu { Dish }
 import ../session
 
@@ -43,7 +46,7 @@ view Draft(stops: List<Dish>) {
   fn reorder(move: sortable.Move<Dish>) {
     var moved = stops
     move.apply(edit moved, stop => stop)
-    helm.plot(moved)
+    helm.set_stops(moved)
   }
 
   <div class="words">
@@ -57,11 +60,33 @@ view Draft(stops: List<Dish>) {
         flow={:across}
         on.move={reorder(value)}
       >
-        view row(stop) { <span class="stop">{stop.town}</span> }
+        view row(stop) { <Stop stop={stop}/> }
       </Sortable>
+      if helm.open_stop is some(stop) { <StopOrdersForm key={stop} stop={stop} capacity={@ship.hold.capacity}/> }
     </div>
-    <p id="summary" role="status">{prose.route_summary(stops, Map(), @ship, session.game)}</p>
+    <p id="summary" role="status">{prose.route_summary(stops, helm.cargo_orders, @ship, session.game)}</p>
   </div>
   <button class="ghost" on.click={helm.cancel()}>"Cancel"</button>
   <button class="primary" disabled={stops.size < 2} on.click={helm.set_sail()}>"Set sail"</button>
+}
+
+view Stop(stop: Dish) {
+  live orders = prose.orders_summary(cargo.at(stop, helm.cargo_orders))
+
+  if stop == :sugar {
+    <span class="chip"><span class="stop">{stop.town}</span></span>
+  } else {
+    <button
+      class="plain chip"
+      aria-label="Orders at {stop.town}"
+      aria-expanded={helm.open_stop == stop}
+      on.click={helm.toggle_orders_at(stop)}
+    >
+      <span>
+        <span class="stop">{stop.town}</span>
+        if not @orders.is_empty() { " " <small class="told">{@orders}</small> }
+      </span>
+      <Icon name={icons.package}/>
+    </button>
+  }
 }
