@@ -13,6 +13,10 @@ pub var draft: List<Dish>? = none
 pub var cargo_orders: CargoOrders = Map()
 pub var open_stop: Dish? = none
 
+// The ship whose cargo orders have been reopened. The draft is then its route, and stays as it is.
+pub var reopened: Int? = none
+pub live drafted_ship = @reopened else @ship
+
 pub fn reset() {
   @ship = 0
   cancel()
@@ -42,14 +46,30 @@ pub fn plot_for(index: Int) {
 
 pub fn plot_for_newest() { plot_for(session.game.ships.size - 1) }
 
+pub fn reopen_orders(index: Int) {
+  voyage = session.game.ships[index].voyage
+  @ship = index
+  plot(voyage.route)
+  @reopened = index
+  @cargo_orders = voyage.cargo_orders
+  @open_stop = voyage.route.first_where(stop => stop != :sugar)
+}
+
 pub fn add_stops(stops: [Dish]) {
+  if @reopened is not none { return }
   so_far = @draft else []
   set_stops(so_far + stops.filter(stop => not so_far.has(stop)))
 }
 
 pub fn toggle_stop(dish: Dish) {
   so_far = @draft else []
-  if so_far.has(dish) { set_stops(so_far.filter(stop => stop != dish)) } else { add_stops([dish]) }
+  if not so_far.has(dish) {
+    add_stops([dish])
+  } else if @reopened is none {
+    set_stops(so_far.filter(stop => stop != dish))
+  } else if dish != :sugar {
+    @open_stop = dish
+  }
 }
 
 pub fn toggle_orders_at(stop: Dish) {
@@ -65,11 +85,20 @@ pub fn cancel() {
   @draft = none
   @cargo_orders = Map()
   @open_stop = none
+  @reopened = none
+}
+
+pub fn confirm() {
+  if @reopened is some(index) { save_orders(index) } else { set_sail() }
+}
+
+fn save_orders(index: Int) {
+  if session.give(:set_cargo(index, @cargo_orders)) { cancel() }
 }
 
 // The first route starts the dinner. The next idle ship is selected afterward, since that's likely
 // to be the next one plotted for.
-pub fn set_sail() {
+fn set_sail() {
   stops = @draft else return
   if not session.give(:set_route(@ship, stops)) { return }
   if not @cargo_orders.is_empty() { session.give(:set_cargo(@ship, @cargo_orders)) }

@@ -8,7 +8,7 @@ pub const commands: List<Command<Shortcut>> = [
   Command { id: :pause, label: "Pause or carry on", keys: "p" },
   Command { id: :next_ship, label: "Select the next ship", keys: "n" },
   Command { id: :new_route, label: "Plot a new route", keys: "r" },
-  Command { id: :set_sail, label: "Set sail", keys: "s" },
+  Command { id: :set_sail, label: "Set sail, or save orders", keys: "s" },
   Command { id: :cancel, label: "Stop plotting", keys: "escape" },
   Command { id: :bank, label: "Bank the takings", keys: "b" },
   Command { id: :help, label: "How to play", keys: "?" },
@@ -22,7 +22,7 @@ pub fn press(event: KeyEvent) {
     :pause => session.toggle_pause()
     :next_ship => helm.select_ship((helm.ship + 1) % session.game.ships.size)
     :new_route => helm.plot([])
-    :set_sail => helm.set_sail()
+    :set_sail => helm.confirm()
     :cancel => helm.cancel()
     :bank => session.give(:bank(helm.ship))
     :help => session.show_help(true)

@@ -24,6 +24,12 @@ pub fn route_summary(stops: [Dish], orders: CargoOrders, ship: Ship, game: Game)
   "{cargo_summary(forecast)} {lap} {earnings_summary(forecast.earnings)}"
 }
 
+// A route can be down to one stop, once the others are cleared.
+pub fn reopened_summary(orders: CargoOrders, ship: Ship, game: Game) -> Text {
+  if ship.voyage.route.size < 2 { return "Only one stop is left, so this ship needs a new route." }
+  route_summary(ship.voyage.route, orders, ship, game)
+}
+
 fn earnings_summary(earnings: Int) -> Text {
   if earnings == 0 { return "Earns nothing." }
   verb = if earnings > 0 { "Earns" } else { "Costs" }

@@ -31,7 +31,7 @@ fn scene_for(camera: Camera, seconds: F64) -> Scene {
     seconds,
     time: session.time,
     is_running: session.is_running,
-    selected: helm.ship,
+    selected: helm.drafted_ship,
     draft: helm.draft,
     pointer: pointer.place,
     hovered: pointer.hovered,

@@ -20,6 +20,8 @@ ul { display: grid; gap: 0.5rem; margin: 0.6rem 0 0; padding: 0; list-style: non
 
 .line { display: flex; align-items: baseline; justify-content: space-between; gap: 0.5rem }
 .route { margin: 0 }
+.cargo-orders { margin: 0; color: var(--gold); font-size: 0.85rem }
+.reopen { position: relative; flex: none; margin-top: 0.2rem }
 .doing { text-align: right }
 .strongbox { color: var(--gold); white-space: nowrap }
 

@@ -3,6 +3,7 @@ import ./purchase { Purchase }
 import ../helm
 import ../paint/fleet
 import ../prose
+import ../rules/cargo
 import ../rules/trades
 import ../session
 
@@ -46,12 +47,19 @@ view ShipCard(index: Int) {
       </small>
     </div>
     <p class="route">{ship.voyage.route.map(stop => stop.town).join(" → ")}</p>
+    for stop in ship.voyage.route {
+      orders = prose.orders_summary(cargo.at(stop, ship.voyage.cargo_orders))
+      if not orders.is_empty() { <p class="cargo-orders">"{stop.town}: {orders}"</p> }
+    }
     <div class="line">
       <Contents hold={ship.hold}/>
       <span class="strongbox">"{ship.strongbox.with_commas()} to bank"</span>
     </div>
     <div class="line">
       <span class="earnings muted">{prose.last_minute(ship, session.game)}</span>
+      if ship.voyage.route.any(stop => stop != :sugar) {
+        <button class="small reopen" on.click={helm.reopen_orders(index)}>"Cargo orders"</button>
+      }
     </div>
     <div class="orders">
       <button class="small" on.click={helm.plot_for(index)}>"New route"</button>

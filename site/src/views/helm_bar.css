@@ -18,7 +18,7 @@ p { margin: 0.2rem 0 0; line-height: 1.25 }
 
 .stops { display: flex; flex-wrap: wrap; align-items: center; gap: 0.25rem 0.75rem }
 .stops :global(ul) { min-height: 0; gap: 0.3rem }
-.stops :global(li > button:first-child) { margin-block: -0.2rem }
+.stops :global(li > button:not(.chip)) { margin-block: -0.2rem }
 
 .stops :global(li) {
   gap: 0;
@@ -27,6 +27,10 @@ p { margin: 0.2rem 0 0; line-height: 1.25 }
   border-radius: 1rem;
   font-size: 0.9rem;
 }
+
+.fixed { display: flex; flex-wrap: wrap; margin: 0; padding: 0; list-style: none }
+.fixed li { display: flex; margin: 0 }
+.fixed .chip { padding-left: 0.5rem }
 
 .chip { display: flex; align-items: center; gap: 0.35rem; padding: 0.2rem 0.6rem 0.2rem 0; background: none }
 .chip :global(svg) { flex: none; color: var(--gold) }
@@ -64,5 +68,5 @@ p { margin: 0.2rem 0 0; line-height: 1.25 }
   .stops :global(ul) { gap: 0.15rem }
   .stops :global(li) { padding: 0; font-size: 0.8rem }
   .chip { gap: 0.2rem; padding-right: 0.35rem }
-  .stops :global(li > button:first-child) { width: 24px; min-width: 0; height: 30px; min-height: 0; padding: 6px }
+  .stops :global(li > button:not(.chip)) { width: 24px; min-width: 0; height: 30px; min-height: 0; padding: 6px }
 }

@@ -41,33 +41,54 @@ view FirstMate() {
 }
 
 view Draft(stops: List<Dish>) {
-  live ship = session.game.ships[helm.ship]
+  live ship = session.game.ships[helm.drafted_ship]
+  live is_new = helm.reopened is none
+  live summary = if @is_new {
+    prose.route_summary(stops, helm.cargo_orders, @ship, session.game)
+  } else {
+    prose.reopened_summary(helm.cargo_orders, @ship, session.game)
+  }
 
+  <div class="words">
+    <div class="stops" style.--ship={fleet.color_of(helm.drafted_ship)}>
+      if @is_new {
+        <strong>"Route for {@ship.name}"</strong>
+        <MovableStops stops={stops}/>
+      } else {
+        <strong>"Cargo orders for {@ship.name}"</strong>
+        <ul class="fixed" aria-label="Stops">
+          for stop in stops { <li><Stop stop={stop}/></li> }
+        </ul>
+      }
+      if helm.open_stop is some(stop) {
+        <StopOrdersForm key={stop} stop={stop} capacity={@ship.hold.capacity}/>
+      }
+    </div>
+    <p id="summary" role="status">{@summary}</p>
+  </div>
+  <button class="ghost" on.click={helm.cancel()}>"Cancel"</button>
+  <button class="primary" disabled={@is_new and stops.size < 2} on.click={helm.confirm()}>
+    if @is_new { "Set sail" } else { "Save orders" }
+  </button>
+}
+
+view MovableStops(stops: List<Dish>) {
   fn reorder(move: sortable.Move<Dish>) {
     var moved = stops
     move.apply(edit moved, stop => stop)
     helm.set_stops(moved)
   }
 
-  <div class="words">
-    <div class="stops" style.--ship={fleet.color_of(helm.ship)}>
-      <strong>"Route for {@ship.name}"</strong>
-      <Sortable
-        items={stops}
-        id={stop => stop}
-        name={stop => stop.town}
-        label="Stops"
-        flow={:across}
-        on.move={reorder(value)}
-      >
-        view row(stop) { <Stop stop={stop}/> }
-      </Sortable>
-      if helm.open_stop is some(stop) { <StopOrdersForm key={stop} stop={stop} capacity={@ship.hold.capacity}/> }
-    </div>
-    <p id="summary" role="status">{prose.route_summary(stops, helm.cargo_orders, @ship, session.game)}</p>
-  </div>
-  <button class="ghost" on.click={helm.cancel()}>"Cancel"</button>
-  <button class="primary" disabled={stops.size < 2} on.click={helm.set_sail()}>"Set sail"</button>
+  <Sortable
+    items={stops}
+    id={stop => stop}
+    name={stop => stop.town}
+    label="Stops"
+    flow={:across}
+    on.move={reorder(value)}
+  >
+    view row(stop) { <Stop stop={stop}/> }
+  </Sortable>
 }
 
 view Stop(stop: Dish) {
