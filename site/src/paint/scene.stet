@@ -41,11 +41,10 @@ pub fn paint(brush: Brush, scene: Scene, game: Game) {
 
   giants.paint_arms(brush, scene, game.evening)
   routes.paint_draft(brush, scene, game)
+  fleet.paint(brush, scene, game)
   for dish in game.dishes() {
     brush.at(scene.center_of(dish, game), () => paint_signs(brush, scene, dish, game))
   }
-
-  fleet.paint(brush, scene, game)
 
   // A receipt would hang over the prices for as long as the dinner was paused.
   if scene.is_running { fleet.paint_receipts(brush, scene, game) }
