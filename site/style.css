@@ -65,6 +65,9 @@ button:not(.primary, .danger, .plain, .link, .ghost, [role="tab"], .segmented *,
 
 @media (max-width: 36rem) {
   .game { --stage-height: clamp(120vw, 100svh - 16rem, 144vw) }
+
+  /* While a route is plotted, the table leaves room on the screen for the helm. */
+  .game:has(.stops) { --stage-height: min(144vw, 100svh - 15rem) }
 }
 
 /* On a phone that's held sideways, the helm goes beside the table, and the lists peep up below. */

@@ -9,6 +9,8 @@ pub var ship = 0
 // The dinner waits while there's a draft, so its stops can't be cleared from under it.
 pub var draft: List<Dish>? = none
 
+pub var drafts_begun = 0
+
 // The draft's cargo orders, and the stop whose orders are showing.
 pub var cargo_orders: CargoOrders = Map()
 pub var open_stop: Dish? = none
@@ -34,6 +36,7 @@ pub fn plot(stops: [Dish]) {
 // A stop that stays keeps its orders.
 pub fn set_stops(stops: [Dish]) {
   if session.game.is_over() { return }
+  if @draft is none { @drafts_begun += 1 }
   @draft = stops.filter(stop => session.game.ports.has(stop))
   @cargo_orders.retain((stop, _) => stops.has(stop))
   if @open_stop is some(stop) and not stops.has(stop) { @open_stop = none }

@@ -1,5 +1,6 @@
-// What's on the screen of a phone that's held sideways.
-import test_tabs { BrowserTab, css, open_blank_tab }
+// What's on the screen of a phone.
+import json
+import test_tabs { BrowserTab, css, open_blank_tab, wait }
 import ./playing { dish, resume, text_of }
 import ./rules/journal { Given, Journal }
 import ./rules/menu { Dish }
@@ -80,4 +81,77 @@ test "sideways, so do the summary and Set sail, up to the longest route" {
 
   tab.click("Set sail")
   expect text_of(tab, ".doing") == "Bound for Butterwick"
+}
+
+fn resume_on_phone(saved: Journal, size: (Int, Int)) -> BrowserTab {
+  tab = open_blank_tab()
+  tab.add_touch_screen()
+  tab.resize(size.0, size.1)
+  tab.store(:local, "dinner", json.encode(saved))
+  tab.visit("/")
+  tab.set_frame_rate(4)
+  tab
+}
+
+// The browser may drop a tap that comes in the same instant as another.
+fn tap_in_turn(tab: BrowserTab, targets: [Str]) {
+  for target in targets {
+    tab.tap(target)
+    wait(500ms)
+  }
+}
+
+fn expect_table_clear(tab: BrowserTab, size: (Int, Int)) {
+  expect_on_screen(tab, [css("#table"), css("#summary"), css(".helm > .primary")], size)
+  expect not tab.bounding_box(css(".helm")).overlaps(tab.bounding_box(css("#table")))
+  expect not tab.overflows_horizontally(css("html, .stops"))
+}
+
+test "however plotting starts, it brings the table into view, with the helm clear of it" {
+  set_time_limit(240s)
+  size = each((375, 667), (667, 375))
+  orders = [Given { tick: 0, order: :set_route(0, [:bread, :salt]) }]
+  tab = resume_on_phone(Journal { seed: 1, tick: 10, orders }, size)
+  starts = [
+    ("Fleet", "New route"),
+    ("Fleet", "Cargo orders"),
+    ("Trades", "butter to Breadford"),
+    ("Fleet", "Buy a ship · 500"),
+  ]
+
+  // All but the first of these start from a draft that's already open.
+  for (section, button) in starts {
+    tap_in_turn(tab, [section, button])
+    expect_table_clear(tab, size)
+  }
+
+  tap_in_turn(tab, ["Cancel", "Fleet", "Route Peppercorn"])
+  expect_table_clear(tab, size)
+}
+
+test "a finger can give orders on the longest route, and the helm never covers the table" {
+  set_time_limit(240s)
+  size = each((375, 667), (667, 375))
+  tab = resume_on_phone(Journal { seed: 1, tick: 2400 }, size)
+  for stop in [Dish.butter, :salt, :bread, :roast, :potatoes, :salad, :sugar, :berries] {
+    tab.tap(dish(stop.town))
+    expect_table_clear(tab, size)
+  }
+
+  tab.tap("Orders at Canterberry")
+  tab.type("Load", "Load up to")
+  tab.type("Unload", "Unload nothing")
+  expect_table_clear(tab, size)
+  tap_in_turn(tab, ["Done"])
+  expect tab.is_focused("Orders at Canterberry") and not tab.is_visible("Done")
+  tap_in_turn(tab, ["Set sail"])
+  expect_on_screen(tab, [css("header"), css("#table")], size)
+  expect text_of(tab, ".cargo-orders") == "Canterberry: Load up to 8 berries · Unload nothing"
+}
+
+test "the tap that starts a route presses nothing in the helm that slides under it" {
+  tab = resume_on_phone(Journal { seed: 1, tick: 10 }, (375, 667))
+  tab.tap(dish("Saltcombe"))
+  wait(500ms)
+  expect text_of(tab, ".stop") == "Saltcombe" and tab.count(css("#stop-orders, .helm :focus")) == 0
 }

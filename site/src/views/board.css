@@ -51,3 +51,8 @@ canvas {
 @container (orientation: portrait) {
   .dish { left: var(--y); top: var(--x); width: 21% }
 }
+
+/* Beside the helm, the table is scrolled to along with the time and the score above it. */
+@media (orientation: landscape) and (max-height: 34rem) {
+  .stage { scroll-margin-top: 4rem }
+}

@@ -40,12 +40,14 @@ fn scene_for(camera: Camera, seconds: F64) -> Scene {
 }
 
 pub view Board() {
-  <div class="stage">
+  <div id="stage" class="stage">
     <div
       class="board"
       on.pointerdown={pointer.down(event)}
       on.pointermove={pointer.move(event)}
       on.pointerup={pointer.up(event)}
+      // A tap may scroll the page, and the click that follows it would then land on the helm.
+      on.touchend={event.prevent_default()}
       on.pointercancel={pointer.leave()}
       on.pointerleave={pointer.leave()}
     >

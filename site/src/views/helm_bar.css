@@ -32,19 +32,52 @@ p { margin: 0.2rem 0 0; line-height: 1.25 }
 .fixed li { display: flex; margin: 0 }
 .fixed .chip { padding-left: 0.5rem }
 
-.chip { display: flex; align-items: center; gap: 0.35rem; padding: 0.2rem 0.6rem 0.2rem 0; background: none }
+.chip {
+  display: flex;
+  flex-shrink: 1;
+  align-items: center;
+  gap: 0.35rem;
+  padding: 0.2rem 0.6rem 0.2rem 0;
+  background: none;
+}
+
 .chip :global(svg) { flex: none; color: var(--gold) }
 .stops :global(li):has([aria-expanded="true"]) { background: color-mix(in srgb, var(--ship) 35%, transparent) }
-.told { color: var(--gold) }
+.chip > span { white-space: normal; text-align: left }
+.told { color: var(--gold); font-size: inherit }
 
 @media (max-width: 56rem) {
   .helm { position: sticky; top: 0.25rem; z-index: 1 }
 }
 
-/* On a phone, a long draft rises over the foot of the table, to keep Set sail on the screen. */
+/* On a phone, a draft's height is fixed. Its stops scroll, and the summary and the buttons stay. */
+@media (max-width: 36rem), (orientation: landscape) and (max-height: 34rem) {
+  .words:has(.stops) { display: flex; flex-direction: column; align-self: stretch; overflow-y: auto }
+  .stops :global(:is(ul, li)) { max-width: 100% }
+
+  /* A glow along the foot shows that there's more, until the end scrolls up and covers it. */
+  .stops {
+    align-content: start;
+    min-height: 2.5rem;
+    overflow-y: auto;
+    overscroll-behavior: contain;
+    background:
+      linear-gradient(var(--panel), var(--panel)) bottom / 100% 1rem no-repeat local,
+      linear-gradient(transparent, #ecc77770) bottom / 100% 0.9rem no-repeat;
+  }
+}
+
 @media (max-width: 36rem) {
-  .helm:has(.stops) { bottom: 0; row-gap: 0.2rem; padding-inline: 0.6rem }
-  #summary { font-size: 0.9rem }
+  .helm:has(.stops) {
+    display: grid;
+    grid-template: minmax(0, 1fr) auto / 1fr 1fr;
+    height: 14.25rem;
+    row-gap: 0.2rem;
+    padding: 0.3rem 0.6rem;
+  }
+
+  .words:has(.stops) { grid-column: span 2 }
+  #summary { font-size: 0.85rem }
 }
 
 /* Beside the table, the words give way if there's too little room, so the buttons always show. */
@@ -54,13 +87,12 @@ p { margin: 0.2rem 0 0; line-height: 1.25 }
     display: grid;
     grid-template-rows: minmax(0, 1fr) auto;
     grid-auto-columns: 1fr;
+    height: auto;
     gap: 0.3rem;
     padding: 0.4rem 0.5rem;
   }
 
   .words { grid-column: span 2; align-self: stretch; overflow-y: auto }
-  .words:has(.stops) { display: flex; flex-direction: column }
-  .stops { align-content: start; overflow-y: auto }
   .helm > button { grid-row: 2; padding-inline: 0.4rem }
   .helm > button:only-of-type { grid-column: span 2 }
   strong { display: block; font-size: 1rem; line-height: 1.25 }

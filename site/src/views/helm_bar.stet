@@ -10,7 +10,23 @@ import ../rules/menu { Dish }
 import ../session
 
 pub view HelmBar() {
-  <section class="helm" aria-label="Helm">
+  live is_drafting = helm.draft is not none
+
+  // On a phone, the button that begins a draft may be far below the table. Showing the helm as well
+  // can scroll the time and the score away, so they're brought back afterward.
+  task show_table {
+    run while helm.drafts_begun > 0
+    restart on helm.drafts_begun, @is_drafting
+
+    _ = await Window.next_frame()
+    if @is_drafting {
+      for id in ["helm", "stage"] { Window.scroll_into_view(id) }
+    } else {
+      Window.scroll("html", 0, 0)
+    }
+  }
+
+  <section id="helm" class="helm" aria-label="Helm">
     if helm.draft is some(stops) { <Draft stops={stops}/> } else { <FirstMate/> }
   </section>
 }
@@ -98,6 +114,7 @@ view Stop(stop: Dish) {
     <span class="chip"><span class="stop">{stop.town}</span></span>
   } else {
     <button
+      id="orders-at-{stop.name}"
       class="plain chip"
       aria-label="Orders at {stop.town}"
       aria-expanded={helm.open_stop == stop}

@@ -24,6 +24,11 @@ pub view StopOrdersForm(stop: Dish, capacity: Int) {
 
   task take_focus { Window.focus("stop-orders") }
 
+  fn close() {
+    Window.focus("orders-at-{stop.name}")
+    helm.toggle_orders_at(stop)
+  }
+
   fn set_load(load: Load) { helm.set_orders_at(stop, StopOrders { ..@orders, load }) }
 
   fn choose(loading: Loading) {
@@ -70,5 +75,6 @@ pub view StopOrdersForm(stop: Dish, capacity: Int) {
         }
       </select>
     </div>
+    <button class="link" on.click={close()}>"Done"</button>
   </div>
 }
