@@ -37,6 +37,7 @@ pub view Welcome() {
         </p>
       </li>
     </ul>
+    <CargoHelp/>
     <details class="wide-only">
       <summary>"Keys"</summary>
       <shortcuts.Sheet commands={keys.commands}/>
@@ -48,6 +49,31 @@ pub view Welcome() {
       </button>
     </footer>
   </dialog.Dialog>
+}
+
+view CargoHelp() {
+  <details class="cargo-help">
+    <summary>"Cargo orders and earnings"</summary>
+    <p>
+      "While you plot, press a stop in the panel to give it a Load order and an Unload order. "
+      "Until you do, the captain chooses. To change them later, press Cargo orders on the ship's card."
+    </p>
+    <p>
+      <strong>"Load up to"</strong>
+      " tops the hold up to that many of one good, at any price, and loads nothing else. It takes "
+      "from an open warehouse first, and then the market. That good isn't sold off as a leftover."
+    </p>
+    <p><strong>"Load nothing"</strong> " buys and loads nothing there."</p>
+    <p>
+      <strong>"Unload all"</strong>
+      " sells every crumb that the stop wants, and saves none for later. A stockpile comes first."
+    </p>
+    <p><strong>"Unload nothing"</strong> " lets nothing leave the hold there."</p>
+    <p>
+      "The panel says what the route should earn under your orders, "
+      "and each ship's card what it made in the last minute."
+    </p>
+  </details>
 }
 
 action start_over() {

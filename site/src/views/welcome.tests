@@ -28,3 +28,13 @@ test "starting over asks first, and forgets a route that was half plotted for a 
   expect text_of(tab, "#bowl") == "700" and text_of(tab, ".name") == "Peppercorn"
   expect text_of(tab, "#headline") == "Drag from Butterwick to Breadford"
 }
+
+test "the help explains each cargo order, on a phone too" {
+  tab = sit_down()
+  tab.resize(375, 667)
+  tab.click("How to play")
+  tab.click("Cargo orders and earnings")
+  expect text_of(tab, ".cargo-help strong")
+    == "Load up to | Load nothing | Unload all | Unload nothing"
+  tab.click("Take command")
+}
