@@ -26,7 +26,10 @@ pub fn route_summary(stops: [Dish], orders: CargoOrders, ship: Ship, game: Game)
 
 // A route can be down to one stop, once the others are cleared.
 pub fn reopened_summary(orders: CargoOrders, ship: Ship, game: Game) -> Text {
-  if ship.voyage.route.size < 2 { return "Only one stop is left, so this ship needs a new route." }
+  if ship.voyage.route.size < 2 {
+    return "Only one stop is left, so this ship needs a new route."
+  }
+
   route_summary(ship.voyage.route, orders, ship, game)
 }
 
@@ -68,8 +71,8 @@ pub fn orders_summary(orders: StopOrders) -> Text {
 
 pub table unload_title(unload: cargo.Unload) -> Str {
   :captains_choice => "Captain's choice"
-  :everything => "Unload all"
-  :nothing => "Unload nothing"
+  :everything      => "Unload all"
+  :nothing         => "Unload nothing"
 }
 
 pub fn doing(ship: Ship, game: Game) -> Text {

@@ -98,6 +98,23 @@ fn audit_trade(before: Game, after: Game) {
   expect after.bowl + after.sugar_aloft() == before.bowl + before.sugar_aloft() + takings
 }
 
+// This goes by the orders that a ship had before the tick, for wherever it has just docked.
+fn audit_cargo_orders(before: Game, after: Game) {
+  for i, ship in after.ships {
+    given = before.ships[i].voyage.cargo_orders
+    expect ship.voyage.cargo_orders
+      == Map.of(given.keys().filter(it => after.ports.has(it)), it => (it, given[it]))
+    if ship.receipt?.tick != after.tick { continue }
+    orders = given.get(ship.voyage.port) else continue
+    for good in Good.all {
+      (was, now) = (before.ships[i].hold.count(good), ship.hold.count(good))
+      if orders.unload == :nothing { expect now >= was }
+      if orders.load == :nothing { expect now <= was }
+      if orders.load is :up_to(quota, it) { expect now <= was or (it == good and now <= quota) }
+    }
+  }
+}
+
 // A ship that was launched within the minute had made nothing before it.
 fn audit_last_minute(profits_a_minute_ago: [Int], game: Game) {
   for i, ship in game.ships {
@@ -125,6 +142,7 @@ test "every flight, price, crumb and grain is accounted for, at every tick" (see
     game.step()
     audit_flights(before, game)
     audit_trade(before, game)
+    audit_cargo_orders(before, game)
     profits.push(game.ships.map(ship => ship.profit))
     audit_last_minute(profits[max(0, game.tick - 600)], game)
   }

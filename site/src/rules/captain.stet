@@ -21,6 +21,11 @@ pub data Outlook {
 }
 
 pub fn Outlook.along(route: [Dish], orders: CargoOrders, here: Dish, ports: Ports) -> Outlook {
+  claim result.orders == cargo.at(here, orders)
+  claim every _, it in orders {
+    if it.load is :up_to(_, good) { result.goods_to_load.has(good) }
+  }
+
   var outlook = Outlook {
     orders: cargo.at(here, orders),
     sells_leftovers: route.size >= 2,
@@ -66,6 +71,29 @@ pub fn trade(
 ) -> ignorable Moves {
   claim books(port, hold, cash) == old books(port, hold, cash)
 
+  // A ship never loads beyond its orders, and nothing leaves its hold where it's to unload nothing.
+  claim outlook.orders.were_kept(old hold, hold)
+
+  // That's so of each crumb too, so none goes through the hold on its way to or from a warehouse.
+  claim before Port.buy(_, good, aboard, _) {
+    outlook.orders.load.allows(aboard.count(good) + 1, good)
+  }
+
+  claim before Port.fetch(_, good, aboard) {
+    outlook.orders.load.allows(aboard.count(good) + 1, good)
+  }
+
+  claim if outlook.orders.unload == :nothing { Port.sell never called and Port.store never called }
+
+  // A good that the ship has orders to load is never sold off as a leftover.
+  claim before Port.sell(market, good, _, _) {
+    market.dish.is_buyer_of(good) or not outlook.goods_to_load.has(good)
+  }
+
+  claim if outlook.orders.load is :up_to(quota, good) {
+    cargo.is_topped_up(good, quota, port, hold, cash)
+  }
+
   var moves: Moves = []
   if outlook.orders.unload != :nothing { moves += unload(edit port, edit hold, edit cash, outlook) }
   moves += supply_market(edit port, hold, edit cash)
@@ -80,17 +108,33 @@ pub fn trade(
 
 fn unload(edit port: Port, edit hold: Hold, edit cash: Int, outlook: Outlook) -> Moves {
   claim books(port, hold, cash) == old books(port, hold, cash)
+  claim outlook.orders.load == :captains_choice or (old hold).has_all_of(hold)
+  claim every good: Good { is_unloaded(good, port, hold, outlook.orders) }
 
   var moves: Moves = []
   if port.warehouse?.stockpiling is some(good) {
     moves += stockpile(good, edit port, edit hold, edit cash, outlook.orders)
   }
 
-  for good in hold.goods() {
+  goods = hold.goods()
+  for at, good in goods {
+    invariant outlook.orders.load == :captains_choice or (old hold).has_all_of(hold)
+    invariant every it: Good {
+      goods[at..].has(it) or is_unloaded(it, port, hold, outlook.orders)
+    }
+
     moves += sell(good, edit port, edit hold, edit cash, outlook)
   }
 
   moves
+}
+
+// Unload all leaves nothing aboard that the stop wants, unless its price is down to nothing.
+spec fn is_unloaded(good: Good, port: Port, hold: Hold, orders: StopOrders) -> Bool {
+  orders.unload != :everything
+    or not port.dish.is_buyer_of(good)
+    or hold.count(good) == 0
+    or port.stall(good).bid == 0
 }
 
 // Stores what's aboard. If the good is made here and the loading is left to the captain, it then
@@ -103,6 +147,7 @@ fn stockpile(
   orders: StopOrders,
 ) -> Moves {
   claim books(port, hold, cash) == old books(port, hold, cash)
+  claim orders.load == :captains_choice or (old hold).has_all_of(hold)
 
   var moves: Moves = []
   while port.store(good, edit hold) { moves.push(:delivered_from_hold(good)) }
@@ -121,6 +166,8 @@ fn stockpile(
 // that has orders to load it or is waiting for a new route.
 fn sell(good: Good, edit port: Port, edit hold: Hold, edit cash: Int, outlook: Outlook) -> Moves {
   claim books(port, hold, cash) == old books(port, hold, cash)
+  claim hold.differs_only_in(good, old hold) and hold.count(good) <= old hold.count(good)
+  claim is_unloaded(good, port, hold, outlook.orders)
 
   if port.dish.makes == good { return [] }
   is_wanted = port.dish.is_buyer_of(good)
@@ -144,7 +191,11 @@ fn supply_market(edit port: Port, hold: Hold, edit cash: Int) -> Moves {
   if not port.has_open_warehouse() { return [] }
   var moves: Moves = []
   for good in port.dish.wanted() {
+    invariant books(port, hold, cash) == old books(port, hold, cash)
+
     for _ in 0..min(hold.capacity, port.stall(good).bid - good.home_price) {
+      invariant books(port, hold, cash) == old books(port, hold, cash)
+
       if port.sell_stored(good, edit cash) {
         port.delivered += 1
         moves.push(:delivered_from_warehouse(good))
@@ -158,13 +209,19 @@ fn supply_market(edit port: Port, hold: Hold, edit cash: Int) -> Moves {
 // Loads what the other stops want, from an open warehouse and then from the market.
 fn load_for_route(edit port: Port, edit hold: Hold, edit cash: Int, outlook: Outlook) -> Moves {
   claim books(port, hold, cash) == old books(port, hold, cash)
+  claim hold.has_all_of(old hold)
 
   var moves: Moves = []
   for good in Good.all.filter(it => port.has_open_warehouse() and port.stored(it) > 0) {
     invariant books(port, hold, cash) == old books(port, hold, cash)
+    invariant hold.has_all_of(old hold)
 
     demand = outlook.demand_above(good, good.home_price)
-    while hold.count(good) < demand and port.fetch(good, edit hold) { moves.push(:loaded(good)) }
+    while hold.count(good) < demand and port.fetch(good, edit hold) {
+      invariant hold.has_all_of(old hold)
+
+      moves.push(:loaded(good))
+    }
   }
 
   if port.dish.makes is some(good) { moves += buy(good, edit port, edit hold, edit cash, outlook) }
@@ -174,14 +231,32 @@ fn load_for_route(edit port: Port, edit hold: Hold, edit cash: Int, outlook: Out
 // Loads until the quota is aboard, from an open warehouse and then from the market, at any price.
 fn top_up(good: Good, quota: Quota, edit port: Port, edit hold: Hold, edit cash: Int) -> Moves {
   claim books(port, hold, cash) == old books(port, hold, cash)
+  claim cargo.is_topped_up(good, quota, port, hold, cash)
+  claim hold.differs_only_in(good, old hold)
+  claim old hold.count(good) <= hold.count(good) <= max(quota, old hold.count(good))
 
   var moves: Moves = []
   if port.has_open_warehouse() {
-    while hold.count(good) < quota and port.fetch(good, edit hold) { moves.push(:loaded(good)) }
+    while hold.count(good) < quota and port.fetch(good, edit hold) {
+      invariant hold.differs_only_in(good, old hold)
+      invariant old hold.count(good) <= hold.count(good) <= max(quota, old hold.count(good))
+
+      moves.push(:loaded(good))
+    }
   }
 
+  prove hold.count(good) >= quota
+    or hold.room() == 0
+    or not port.has_open_warehouse()
+    or port.stored(good) == 0
+  spec warehouse = port.warehouse
+  spec fetched = hold
   if port.dish.makes == good {
     while hold.count(good) < quota and port.buy(good, edit hold, edit cash) {
+      invariant hold.differs_only_in(good, old hold) and identical(port.warehouse, warehouse)
+      invariant old hold.count(good) <= hold.count(good) <= max(quota, old hold.count(good))
+      invariant hold.count(good) >= fetched.count(good) and hold.room() <= fetched.room()
+
       moves.push(:loaded(good))
     }
   }
@@ -193,9 +268,12 @@ fn top_up(good: Good, quota: Quota, edit port: Port, edit hold: Hold, edit cash:
 fn buy(good: Good, edit port: Port, edit hold: Hold, edit cash: Int, outlook: Outlook) -> Moves {
   proved require port.dish.makes == good
   claim books(port, hold, cash) == old books(port, hold, cash)
+  claim hold.has_all_of(old hold)
 
   var moves: Moves = []
   while hold.count(good) < outlook.demand_above(good, port.stall(good).ask()) {
+    invariant hold.has_all_of(old hold)
+
     if not port.buy(good, edit hold, edit cash) { break }
     moves.push(:loaded(good))
   }

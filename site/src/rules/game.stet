@@ -1,5 +1,6 @@
 // The state of one dinner, and what happens in it as time passes.
 import ./captain { Outlook }
+import ./cargo
 import ./clock { Course }
 import ./evening { Craving, Evening, Pass }
 import ./ledger { books }
@@ -383,6 +384,7 @@ fn Game.sail(edit self, index: Int) {
     == books((old @ports)[dish], before.hold, before.strongbox + old @bowl)
   claim @bowl - old @bowl == @paid_in() - old @paid_in()
   claim @ships[index].has_traded_only_in_port(before)
+  claim cargo.at(dish, before.voyage.cargo_orders).were_kept(before.hold, @ships[index].hold)
   claim @ships[index].voyage.is_a_tick_after(before.voyage, @ports, before.hull.speed)
   claim @ships[index].voyage.is_at(dish) or identical(@ports[dish], (old @ports)[dish])
 

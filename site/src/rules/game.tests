@@ -23,7 +23,12 @@ pub data SeenCall { before: Port, after: Port, ticks: Int, profit: Int }
 
 // Sails three laps in the real game, with the diners and the other ships taken away. This is the
 // model for a route's summary.
-pub fn calls_in_three_laps(route: [Dish], orders: CargoOrders, ship: Ship, dinner: Game) -> List<SeenCall> {
+pub fn calls_in_three_laps(
+  route: [Dish],
+  orders: CargoOrders,
+  ship: Ship,
+  dinner: Game,
+) -> List<SeenCall> {
   evening = Evening { first_places: Map.of(dinner.dishes(), it => (it, dinner.ports[it].place)) }
   var sailor = ship
   sailor.voyage = voyage.Voyage(dinner.ports[route[0]].place)
@@ -32,7 +37,14 @@ pub fn calls_in_three_laps(route: [Dish], orders: CargoOrders, ship: Ship, dinne
   expect game.obey(:set_cargo(0, orders))
   game.sail_fleet()
   var ticks = 0
-  var calls: List<SeenCall> = [SeenCall { before: dinner.ports[route[0]], after: game.ports[route[0]], ticks, profit: game.ships[0].profit }]
+  var calls: List<SeenCall> = [
+    SeenCall {
+      before: dinner.ports[route[0]],
+      after: game.ports[route[0]],
+      ticks,
+      profit: game.ships[0].profit,
+    },
+  ]
   lull = dinner.tick - dinner.tick % clock.clearing_ticks
   while calls.count(call => call.before.dish == route[0]) < 4 {
     // The clock is put back by whole seconds, so the waiter never comes.
@@ -43,7 +55,12 @@ pub fn calls_in_three_laps(route: [Dish], orders: CargoOrders, ship: Ship, dinne
     if game.ships[0].voyage.motion != :docked(voyage.docking_ticks) { continue }
     unvisited.step()
     here = game.ships[0].voyage.port
-    calls.push(SeenCall { before: unvisited.ports[here], after: game.ports[here], ticks, profit: game.ships[0].profit })
+    calls.push(SeenCall {
+      before: unvisited.ports[here],
+      after: game.ports[here],
+      ticks,
+      profit: game.ships[0].profit,
+    })
   }
 
   calls

@@ -53,3 +53,11 @@ pub fn Hold.enlarge(edit self, capacity: Size) {
 
   @capacity = capacity
 }
+
+pub spec fn Hold.has_all_of(self, other: Hold) -> Bool {
+  every good: Good { @count(good) >= other.count(good) }
+}
+
+pub spec fn Hold.differs_only_in(self, good: Good, other: Hold) -> Bool {
+  every it: Good { it == good or @count(it) == other.count(it) }
+}

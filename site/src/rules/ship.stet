@@ -55,6 +55,14 @@ pub fn Ship.made_in_last_minute(self, now: Int) -> Int {
 }
 
 fn Ship.record_takings(edit self, amount: Int, tick: Int) {
+  // They count for just a minute, and nothing else that still counts is forgotten.
+  claim every now: Int {
+    if now >= tick {
+      @made_in_last_minute(now)
+        == (old self).made_in_last_minute(now) + (if now - tick < 600 { amount } else { 0 })
+    }
+  }
+
   @profit += amount
   @recent.retain(it => it.tick > tick - clock.ticks_per_minute)
   @recent.push(Takings { tick, amount })
@@ -71,6 +79,7 @@ pub fn Ship.refit(edit self) {
 pub fn Ship.call_at(edit self, edit port: Port, edit bowl: Size, outlook: Outlook, tick: Int) {
   claim books(port, @hold, @strongbox + bowl) == old books(port, @hold, @strongbox + bowl)
   claim old port.dish == :sugar or bowl <= old bowl
+  claim outlook.orders.were_kept(old @hold, @hold)
   claim identical(@voyage, old @voyage)
 
   is_bank = port.dish == :sugar

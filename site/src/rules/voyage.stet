@@ -164,6 +164,7 @@ pub spec fn Voyage.is_a_tick_after(self, before: Voyage, ports: Ports, speed: F6
 // now, since a diner may be passing it.
 pub fn Voyage.advance(edit self, harbor: Point, speed: F64) -> Bool {
   claim @route == old @route and (@port == old @port or @port == :sugar or @route.has(@port))
+  claim identical(@cargo_orders, old @cargo_orders)
   claim if result {
     @port == old @port and @place == harbor and @motion != :flying
   }
@@ -232,11 +233,18 @@ pub spec fn Voyage.is_adapted_from(self, before: Voyage, ports: Ports) -> Bool {
     and @is_recalled == before.is_recalled
     and @has_orders_of(before)
     and @route == before.route.filter(stop => ports.has(stop))
+    and @has_cargo_orders_left_from(before, ports)
     and if ports.has(before.port) {
       @port == before.port and @motion == before.motion
     } else {
       @motion == :flying and is_nearest(@port, ports, before.place)
     }
+}
+
+spec fn Voyage.has_cargo_orders_left_from(self, before: Voyage, ports: Ports) -> Bool {
+  every dish: Dish {
+    @cargo_orders.get(dish) == (if ports.has(dish) { before.cargo_orders.get(dish) } else { none })
+  }
 }
 
 pub proof fn needs_no_adapting(voyage: Voyage, ports: Ports) {

@@ -1,5 +1,5 @@
-import extra/sortable { Sortable }
 import icons { Icon }
+import extra/sortable { Sortable }
 import ./stop_orders { StopOrdersForm }
 import ../advice
 import ../helm
