@@ -118,7 +118,6 @@ fn unload(edit port: Port, edit hold: Hold, edit cash: Int, outlook: Outlook) ->
 
   goods = hold.goods()
   for at, good in goods {
-    invariant outlook.orders.load == :captains_choice or (old hold).has_all_of(hold)
     invariant every it: Good {
       goods[at..].has(it) or is_unloaded(it, port, hold, outlook.orders)
     }
@@ -213,15 +212,10 @@ fn load_for_route(edit port: Port, edit hold: Hold, edit cash: Int, outlook: Out
 
   var moves: Moves = []
   for good in Good.all.filter(it => port.has_open_warehouse() and port.stored(it) > 0) {
-    invariant books(port, hold, cash) == old books(port, hold, cash)
     invariant hold.has_all_of(old hold)
 
     demand = outlook.demand_above(good, good.home_price)
-    while hold.count(good) < demand and port.fetch(good, edit hold) {
-      invariant hold.has_all_of(old hold)
-
-      moves.push(:loaded(good))
-    }
+    while hold.count(good) < demand and port.fetch(good, edit hold) { moves.push(:loaded(good)) }
   }
 
   if port.dish.makes is some(good) { moves += buy(good, edit port, edit hold, edit cash, outlook) }

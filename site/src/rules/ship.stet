@@ -79,6 +79,7 @@ pub fn Ship.refit(edit self) {
 pub fn Ship.call_at(edit self, edit port: Port, edit bowl: Size, outlook: Outlook, tick: Int) {
   claim books(port, @hold, @strongbox + bowl) == old books(port, @hold, @strongbox + bowl)
   claim old port.dish == :sugar or bowl <= old bowl
+  claim bowl - old bowl == @paid_in() - old @paid_in()
   claim outlook.orders.were_kept(old @hold, @hold)
   claim identical(@voyage, old @voyage)
 
