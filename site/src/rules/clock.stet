@@ -12,6 +12,9 @@ pub const clearing_ticks = 5 * ticks_per_second
 pub const warning_ticks = 25 * ticks_per_second
 pub const last_call_tick = coffee_tick - warning_ticks
 
+// A refit can be undone for less than this long.
+pub const undo_ticks = 20 * ticks_per_second
+
 // The sailors count eight years to a course, which makes a dinner about a generation.
 pub const year_ticks = course_ticks / 8
 

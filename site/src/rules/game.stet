@@ -7,7 +7,7 @@ import ./ledger { books }
 import ./menu { Dish, Good }
 import ./orders { Order }
 import ./port { Port, Warehouse }
-import ./ship { Ship }
+import ./ship { Refit, Ship }
 import ./voyage { Ports }
 
 pub const starting_sugar = 700
@@ -96,6 +96,12 @@ pub fn Game.craved_at(self, dish: Dish) -> Good? {
   if craving.dish == dish { craving.good } else { none }
 }
 
+// The refit that a ship's card offers to undo. Its cargo may still be in the way.
+pub fn Game.refit_to_undo(self, index: Int) -> Refit? {
+  refit = try @ships.get(index)?.last_refit
+  if @tick - refit.tick < clock.undo_ticks and not @is_over() { refit } else { none }
+}
+
 // Returns false if the order is refused.
 pub fn Game.obey(edit self, order: Order) -> Bool {
   claim result == order.is_allowed_in(old self)
@@ -135,7 +141,8 @@ pub fn Game.obey(edit self, order: Order) -> Bool {
   @bowl -= price
   match order {
     :buy_ship => @launch_ship()
-    :refit(index) => @ships[index].refit()
+    :refit(index) => @ships[index].refit(@tick)
+    :undo_refit(index) => @ships[index].undo_refit()
     :set_route(index, stops) => @ships[index].voyage.follow(stops)
     :set_cargo(index, orders) => @ships[index].voyage.set_cargo_orders(orders)
     :bank(index) => @ships[index].voyage.bank()

@@ -48,8 +48,8 @@ pub fn Hold.transfer(edit self, good: Good, edit other: Hold) -> Bool {
   @count(good) > 0 and other.load(good) and @unload(good)
 }
 
-pub fn Hold.enlarge(edit self, capacity: Size) {
-  require capacity >= @capacity
+pub fn Hold.resize(edit self, capacity: Size) {
+  proved require capacity >= @total()
 
   @capacity = capacity
 }

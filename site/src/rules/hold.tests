@@ -3,7 +3,7 @@ test "a hold fills with a mix of goods, and then takes no more" {
   expect hold.load(:salt) and hold.load(:butter) and hold.load(:salt)
   expect not hold.load(:soup)
   expect hold.goods() == [:butter, :salt] and hold.count(:salt) == 2 and hold.room() == 0
-  hold.enlarge(4)
+  hold.resize(4)
   expect hold.load(:soup) and hold.total() == 4
 }
 

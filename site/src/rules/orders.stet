@@ -14,6 +14,7 @@ const ship_price_step = 500
 pub type Order =
   | buy_ship
   | refit(ship: Int)
+  | undo_refit(ship: Int)
   | set_route(ship: Int, stops: List<Dish>)
   | set_cargo(ship: Int, orders: CargoOrders)
   | bank(ship: Int)
@@ -23,14 +24,15 @@ pub type Order =
   | stockpile(dish: Dish, good: Good)
   | open_warehouse(Dish)
 
-// This is none for an order that makes no sense now, whatever is in the bowl.
+// This is none for an order that makes no sense now, whatever is in the bowl. A refund is negative.
 pub fn Order.price_in(self, game: Game) -> Int? {
-  claim if result is some(price) { price >= 0 }
+  claim if result is some(price) { (price < 0) == (self is :undo_refit(_)) }
 
   if game.is_over() or not @makes_sense_in(game) { return none }
   match self {
     :buy_ship => ship_price_step * game.ships.size
     :refit(ship) => game.ships[ship].hull.larger().map(hull => Int(hull.refit_price))
+    :undo_refit(ship) => -Int(game.ships[ship].hull.refit_price)
     :build_warehouse(_) => warehouse_price
     else => 0
   }
@@ -42,7 +44,8 @@ pub fn Order.is_allowed_in(self, game: Game) -> Bool {
 
 pub spec fn Order.is_for_ship(self, index: Int) -> Bool {
   match self {
-    :refit(ship) | :set_route(ship, _) | :set_cargo(ship, _) | :bank(ship) => ship == index
+    :refit(ship) | :undo_refit(ship) => ship == index
+    :set_route(ship, _) | :set_cargo(ship, _) | :bank(ship) => ship == index
     :recall | :resume => true
     else => false
   }
@@ -58,7 +61,7 @@ pub spec fn Order.is_for_port(self, dish: Dish) -> Bool {
 // What an order has to leave as it was, even on a ship that it's for.
 pub spec fn Order.has_left_the_rest(self, before: Ship, after: Ship) -> Bool {
   (was, now) = (before.voyage, after.voyage)
-  (self is :refit(_) or after.hull == before.hull)
+  (self is :refit(_) | :undo_refit(_) or after.hull == before.hull)
     and (self is :set_route(_, _) or now.has_route_of(was))
     and (self is :set_route(_, _) | :set_cargo(_, _)
       or identical(now.cargo_orders, was.cargo_orders))
@@ -77,6 +80,10 @@ pub spec fn Order.was_carried_out(self, before: Game, after: Game) -> Bool {
       and ship.voyage.route.is_empty()
     :refit(index) =>
       before.ships.get(index) is some(ship) and after.ships.get(index)?.hull == ship.hull.larger()
+    :undo_refit(index) => before.ships.get(index)?.last_refit is some(refit)
+      and after.ships.get(index) is some(ship)
+      and ship.hull == refit.old_hull
+      and ship.last_refit is none
     :set_route(index, stops) => after.ships.get(index)?.voyage is some(voyage)
       and voyage.route == stops
       and stops.first() is some(first)
@@ -98,6 +105,7 @@ fn Order.makes_sense_in(self, game: Game) -> Bool {
   match self {
     :buy_ship => game.ships.size < ship_names.size
     :refit(ship) | :bank(ship) => 0 <= ship < game.ships.size
+    :undo_refit(ship) => game.refit_to_undo(ship) is not none and game.ships[ship].fits_old_hull()
     :set_route(ship, stops) => 0 <= ship < game.ships.size and is_route(stops, game)
     :set_cargo(index, orders) => game.ships.get(index) is some(ship) and orders.all((stop, it) => {
       ship.voyage.route.has(stop) and can_be_given_at(game.ports[stop], it)

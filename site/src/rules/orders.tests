@@ -63,6 +63,7 @@ fn aimed(order: Order, game: Game) -> Order {
   dishes = game.dishes()
   match order {
     :refit(ship) => :refit(ship.floor_mod(game.ships.size))
+    :undo_refit(ship) => :undo_refit(ship.floor_mod(game.ships.size))
     :bank(ship) => :bank(ship.floor_mod(game.ships.size))
     :set_route(ship, stops) => {
       picked = stops.map(stop => dishes[Int(stop) % dishes.size])

@@ -19,6 +19,8 @@ pub fn Hull.larger(self) -> Hull? { Hull.all.get(Int(self) + 1) }
 // What came of a ship's latest call. `takings` is negative if it spent more than it earned.
 pub data Receipt { tick: Int, place: Point, takings: Int, banked: Int }
 
+pub data Refit { tick: Int, old_hull: Hull }
+
 data Takings { tick: Int, amount: Int }
 
 pub type Ship {
@@ -29,9 +31,11 @@ pub type Ship {
   pub readonly strongbox: Size = 0,
   pub readonly profit: Int = 0,
   pub readonly receipt: Receipt? = none,
+  pub readonly last_refit: Refit? = none,
   recent: List<Takings> = [],
 }
   claim @hold.capacity == @hull.capacity
+  claim if @last_refit is some(refit) { refit.old_hull.larger() == @hull }
 
 pub fn Ship.new(name: Str, place: Point) -> Ship { Ship { name, voyage: Voyage(place) } }
 
@@ -68,10 +72,24 @@ fn Ship.record_takings(edit self, amount: Int, tick: Int) {
   @recent.push(Takings { tick, amount })
 }
 
-pub fn Ship.refit(edit self) {
+pub fn Ship.refit(edit self, tick: Int) {
   larger = @hull.larger() else return
+  @last_refit = Refit { tick, old_hull: @hull }
   @hull = larger
-  @hold.enlarge(larger.capacity)
+  @hold.resize(larger.capacity)
+}
+
+pub fn Ship.fits_old_hull(self) -> Bool {
+  @last_refit is some(refit) and @hold.total() <= refit.old_hull.capacity
+}
+
+// The refit is forgotten, so that it can't be undone twice.
+pub fn Ship.undo_refit(edit self) {
+  proved require @fits_old_hull()
+
+  refit = @last_refit.take() else return
+  @hull = refit.old_hull
+  @hold.resize(refit.old_hull.capacity)
 }
 
 // Trades at the port where the ship has just docked. Cargo is paid for from the strongbox, and then
