@@ -39,7 +39,9 @@ test "the keyboard can find out what a refit does before it's affordable, and wh
   tab.focus("New route")
   for _ in 0..2 { tab.press("tab") }
   wait(1s)
-  expect text_of(tab, "[role=tooltip]") == "Walnut brig: holds 16, and flies a little slower"
+  expect text_of(tab, "[role=tooltip]")
+    == "Walnut brig: holds 16, and flies a little slower. "
+      + "You can undo it within 20 seconds, if the cargo fits the old hold."
   tab.focus("Pause")
   for _ in 0..2 { tab.press("shift+tab") }
   wait(1s)

@@ -22,6 +22,8 @@ ul { display: grid; gap: 0.5rem; margin: 0.6rem 0 0; padding: 0; list-style: non
 .route { margin: 0 }
 .cargo-orders { margin: 0; color: var(--gold); font-size: 0.85rem }
 .reopen { position: relative; flex: none; margin-top: 0.2rem }
+.undo { display: flex; align-items: center; gap: 0.5rem; margin-top: 0.4rem; line-height: 1.1 }
+.undo button { position: relative; flex: none }
 .doing { text-align: right }
 .strongbox { color: var(--gold); white-space: nowrap }
 

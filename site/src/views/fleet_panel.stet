@@ -4,6 +4,8 @@ import ../helm
 import ../paint/fleet
 import ../prose
 import ../rules/cargo
+import ../rules/clock
+import ../rules/ship { Hull }
 import ../rules/trades
 import ../session
 
@@ -37,7 +39,8 @@ view ShipCard(index: Int) {
   is_selected = index == helm.ship
   can_bank = ship.strongbox > 0 and ship.voyage.heading() != :sugar
 
-  <li class="ship" class.selected={is_selected} style.--ship={fleet.color_of(index)}>
+  // The card takes the focus from a button that goes, such as Undo refit.
+  <li class="ship" class.selected={is_selected} tabindex="-1" style.--ship={fleet.color_of(index)}>
     <div class="line">
       <button class="plain name" aria-pressed={is_selected} on.click={helm.select_ship(index)}>
         {ship.name}
@@ -72,13 +75,33 @@ view ShipCard(index: Int) {
         "Bank"
       </button>
       if ship.hull.larger() is some(hull) {
-        <Purchase
-          order={:refit(index)}
-          label="Refit"
-          class="small"
-          data-tip="{hull.title}: holds {hull.capacity}, and flies a little slower"
-        />
+        <Purchase order={:refit(index)} label="Refit" class="small" data-tip={refit_tip(hull)}/>
       }
     </div>
+    <UndoRefit index={index}/>
   </li>
+}
+
+fn refit_tip(hull: Hull) -> Text {
+  "{hull.title}: holds {hull.capacity}, and flies a little slower. You can undo it "
+    + "within {clock.seconds_in(clock.undo_ticks)} seconds, if the cargo fits the old hold."
+}
+
+// This has a row of its own, so that it never takes Refit's place under a finger.
+view UndoRefit(index: Int) {
+  refit = session.game.refit_to_undo(index) else return
+  ship = session.game.ships[index]
+
+  <div class="undo">
+    <button
+      class="small"
+      aria-disabled={not ship.fits_old_hull()}
+      on.click={if event.click_count < 2 { session.give(:undo_refit(index)) }}
+    >
+      "Undo refit · +{ship.hull.refit_price.with_commas()}"
+    </button>
+    if not ship.fits_old_hull() {
+      <small class="warning">"Too much cargo for the old hold of {refit.old_hull.capacity}"</small>
+    }
+  </div>
 }
