@@ -155,3 +155,43 @@ test "the tap that starts a route presses nothing in the helm that slides under 
   wait(500ms)
   expect text_of(tab, ".stop") == "Saltcombe" and tab.count(css("#stop-orders, .helm :focus")) == 0
 }
+
+// Peppercorn is in flight with takings to bank, and the bowl held 4,880 before these refits.
+fn with_refits(count: Int) -> Journal {
+  orders = [
+    Given { tick: 0, order: :set_route(0, [:salt, :soup, :bread, :sugar]) },
+    Given { tick: 1200, order: :set_route(0, [:lemons, :fish, :salad, :sugar]) },
+  ]
+  refits = List.filled(count, Given { tick: 2150, order: :refit(0) })
+  Journal { seed: 1, tick: 2150, orders: orders + refits }
+}
+
+test "Undo refit fits the card on a phone, and a finger can press it" {
+  set_time_limit(120s)
+  size = each((320, 568), (375, 667), (667, 375))
+  tab = resume_on_phone(with_refits(1), size)
+  tap_in_turn(tab, ["Refit · 2,000"])
+  (card, undo) = (tab.bounding_box(css(".ship")), tab.bounding_box("Undo refit · +2,000"))
+  expect card.x < undo.x and undo.x + undo.width < card.x + card.width
+  expect card.y < undo.y and undo.y + undo.height < card.y + card.height
+  expect not tab.bounding_boxes(css(".ship .orders button")).any(box => box.overlaps(undo))
+  expect not tab.overflows_horizontally(css("html, .ship, .undo button"))
+  tap_in_turn(tab, ["Undo refit · +2,000"])
+  expect text_of(tab, "#bowl, .contents, .undo") == "4,080 | 8 roe (8/16)"
+}
+
+// At the foot of the page, the row above comes down when the button's row goes. It's Stet's page
+// that drops the second click.
+test "a double click on Undo refit presses nothing that slides under it" {
+  set_time_limit(120s)
+  (refits, price) = each((1, "800"), (2, "2,000"))
+  x = each(10.0, 115.0)
+  tab = resume_on_phone(with_refits(refits), (375, 667))
+  doing = text_of(tab, ".doing")
+  expect not tab.is_disabled("Bank")
+  tab.scroll_by(css("html"), 0.0, 2000.0)
+  tab.point_at("Undo refit · +{price}", x, 10.0)
+  tab.double_click("Undo refit · +{price}")
+  expect text_of(tab, "#bowl, .undo") == (if refits == 1 { "4,880" } else { "4,080" })
+  expect text_of(tab, ".doing") == doing and not tab.is_visible("Set sail")
+}
