@@ -125,6 +125,8 @@ pub fn Game.obey(edit self, order: Order) -> Bool {
     order.is_for_port(dish) or identical(@ports[dish], before)
   }
 
+  claim if order is :refit(_) | :undo_refit(_) { @has_table_of(old self) }
+
   // No order changes the time, a price or what's in a warehouse, or takes a warehouse away.
   claim @tick == old @tick
   claim every dish, before in old @ports {
@@ -156,6 +158,14 @@ pub fn Game.obey(edit self, order: Order) -> Bool {
   true
 }
 
+// Everything but the bowl and the ships is the same.
+pub spec fn Game.has_table_of(self, before: Game) -> Bool {
+  @tick == before.tick
+    and identical(@evening, before.evening)
+    and identical(@ports, before.ports)
+    and identical(@chronicle, before.chronicle)
+}
+
 fn Game.launch_ship(edit self) {
   name = ship_names[@ships.size]
   @ships.push(Ship(name, @ports[:sugar].place))
@@ -173,6 +183,9 @@ pub fn Game.step(edit self) {
   claim @bowl - old @bowl == @paid_in() - old @paid_in()
   claim @ships.size == old @ships.size
   claim every i, ship in @ships { ship.has_traded_only_in_port((old @ships)[i]) }
+
+  // Neither a call nor anything else that time brings changes a hull, or the record of its refit.
+  claim every i, ship in @ships { ship.has_same_hull((old @ships)[i]) }
 
   // No ship gets anywhere without flying there.
   claim old @is_over() or @has_flown_from(old @ships)

@@ -49,10 +49,12 @@ pub fn Hold.transfer(edit self, good: Good, edit other: Hold) -> Bool {
 }
 
 pub fn Hold.resize(edit self, capacity: Size) {
-  proved require capacity >= @total()
+  proved require capacity >= @crumbs.values().sum()
 
   @capacity = capacity
 }
+
+pub spec fn Hold.has_cargo_of(self, other: Hold) -> Bool { identical(@crumbs, other.crumbs) }
 
 pub spec fn Hold.has_all_of(self, other: Hold) -> Bool {
   every good: Good { @count(good) >= other.count(good) }

@@ -3,7 +3,7 @@ import ./cargo { CargoOrders, StopOrders }
 import ./game { Game, ship_names }
 import ./menu { Dish, Good }
 import ./port { Port }
-import ./ship { Ship }
+import ./ship { Refit, Ship }
 
 pub const warehouse_price = 400
 
@@ -61,7 +61,8 @@ pub spec fn Order.is_for_port(self, dish: Dish) -> Bool {
 // What an order has to leave as it was, even on a ship that it's for.
 pub spec fn Order.has_left_the_rest(self, before: Ship, after: Ship) -> Bool {
   (was, now) = (before.voyage, after.voyage)
-  (self is :refit(_) | :undo_refit(_) or after.hull == before.hull)
+  is_for_hull = self is :refit(_) | :undo_refit(_)
+  (if is_for_hull { after.differs_only_in_hull(before) } else { after.has_same_hull(before) })
     and (self is :set_route(_, _) or now.has_route_of(was))
     and (self is :set_route(_, _) | :set_cargo(_, _)
       or identical(now.cargo_orders, was.cargo_orders))
@@ -77,9 +78,11 @@ pub spec fn Order.was_carried_out(self, before: Game, after: Game) -> Bool {
       and identical(ship.voyage.place, after.ports[:sugar].place)
       and ship.hold.total() == 0
       and ship.hull == :skiff
+      and ship.last_refit is none
       and ship.voyage.route.is_empty()
-    :refit(index) =>
-      before.ships.get(index) is some(ship) and after.ships.get(index)?.hull == ship.hull.larger()
+    :refit(index) => before.ships.get(index) is some(ship)
+      and after.ships.get(index)?.hull == ship.hull.larger()
+      and after.ships.get(index)?.last_refit == Refit { tick: before.tick, old_hull: ship.hull }
     :undo_refit(index) => before.ships.get(index)?.last_refit is some(refit)
       and after.ships.get(index) is some(ship)
       and ship.hull == refit.old_hull

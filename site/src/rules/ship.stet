@@ -47,6 +47,17 @@ pub spec fn Ship.has_same_load(self, before: Ship) -> Bool {
     and every good: Good { @hold.count(good) == before.hold.count(good) }
 }
 
+pub spec fn Ship.has_same_hull(self, before: Ship) -> Bool {
+  @hull == before.hull and @last_refit == before.last_refit
+}
+
+pub spec fn Ship.differs_only_in_hull(self, before: Ship) -> Bool {
+  @hold.has_cargo_of(before.hold)
+    and identical(self, Ship { ..before, hull: @hull, hold: @hold, last_refit: @last_refit })
+}
+
+pub spec fn Ship.without_offer(self) -> Ship { Ship { ..self, last_refit: none } }
+
 // A ship that isn't at the sugar bowl pays nothing in, and trades only at the moment that it docks.
 pub spec fn Ship.has_traded_only_in_port(self, before: Ship) -> Bool {
   if @voyage.is_home() { return true }
