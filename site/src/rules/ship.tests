@@ -10,3 +10,5 @@ pub fn laden(hull: Hull, cargo: [(Good, Int)]) -> Ship {
 }
 
 pub fn with_takings(take ship: Ship, strongbox: Size) -> Ship { Ship { ..ship, strongbox } }
+
+pub fn without_refit_record(ship: Ship) -> Ship { Ship { ..ship, last_refit: none } }

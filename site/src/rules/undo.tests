@@ -1,8 +1,13 @@
 // Undoing a refit. Times are in ticks, which are tenths of a second.
+import json
+import random
 import ./cargo { StopOrders }
 import ./game { Game, rich_game }
+import ./journal { Given, Journal }
 import ./menu { Dish }
 import ./orders { Order }
+import ./ship { Hull, without_refit_record }
+import ./whims { any_of, any_order }
 
 // Everyone's first dinner, which fails the test if an order is refused.
 fn played(plan: [(Int, Order)], until: Int) -> Game {
@@ -124,4 +129,69 @@ test "the coffee ends the offer" {
   game.step()
   expect game.refit_to_undo(0) is none
   expect_no_undo(game, 0)
+}
+
+// What a player would note down on buying a refit.
+data Bill { tick: Int, paid: Int, hull: Hull, capacity: Int }
+
+test "random refits and undos go as a player's own notes say, and survive a save" (seed: Int) {
+  set_time_limit(120s)
+  var game = Game(seed), rng = random.new(seed), bills = Map<Int, Bill>()
+  var journal = Journal { seed }
+  journal.orders.push(Given { tick: 0, order: :set_route(0, [:salt, :soup, :bread, :sugar]) })
+  expect game.obey(journal.orders[0].order)
+  game.run_until(1000)
+  while not game.is_over() {
+    game.run_until(game.tick + 10 * rng.below(8))
+    index = rng.below(game.ships.size)
+    order = any_of([Order.refit(index), :undo_refit(index), any_order(game, edit rng)], edit rng)
+    before = copy game
+    is_obeyed = game.obey(order)
+    if is_obeyed { journal.orders.push(Given { tick: game.tick, order }) }
+    if order is :refit(it) and is_obeyed {
+      (hull, capacity) = (before.ships[it].hull, before.ships[it].hold.capacity)
+      bills[it] = Bill { tick: game.tick, paid: before.bowl - game.bowl, hull, capacity }
+    }
+
+    if order is not :undo_refit(_) { continue }
+    ship = game.ships[index]
+    if bills.get(index) is some(bill)
+        and game.tick < min(bill.tick + 200, 4800)
+        and before.ships[index].hold.total() <= bill.capacity {
+      expect is_obeyed and game.bowl == before.bowl + bill.paid
+      expect ship.hull == bill.hull and ship.hold.capacity == bill.capacity
+      _ = bills.swap_remove(index)
+    } else {
+      expect not is_obeyed and game == before
+    }
+  }
+
+  journal.tick = game.tick
+  expect json.decode<Journal>(json.encode(journal)).replay() == game
+}
+
+test "slips that are undone at once don't change how a random dinner plays out" (seed: Int) {
+  set_time_limit(120s)
+  var steady = Game(seed), rng = random.new(seed), slips = 0
+  expect steady.obey(:set_route(0, [:salt, :soup, :bread, :sugar]))
+  steady.run_until(1000)
+  var clumsy = copy steady
+  while not steady.is_over() {
+    index = rng.below(steady.ships.size)
+    if clumsy.obey(:refit(index)) {
+      expect clumsy.obey(:undo_refit(index))
+      slips += 1
+    }
+
+    order = any_order(steady, edit rng)
+    expect clumsy.obey(order) == steady.obey(order)
+    until = steady.tick + rng.below(60)
+    steady.run_until(until)
+    clumsy.run_until(until)
+    expect (clumsy.bowl, clumsy.ports, clumsy.chronicle)
+      == (steady.bowl, steady.ports, steady.chronicle)
+    expect clumsy.ships.map(without_refit_record) == steady.ships.map(without_refit_record)
+  }
+
+  expect slips > 0
 }
