@@ -4,14 +4,14 @@
 
 ### What I tried
 
-- **The built page, in Chromium,** by mouse, touch and keyboard, at ten sizes from 320×568 to
+- **The built page, in Chromium,** by mouse, touch and keyboard, at eleven sizes from 320×568 to
   1280×800. I tried double clicks, double taps and a held Enter on purchases, Escape and shortcuts
   inside lists and dialogs, sorted Trades, and a warehouse's list changing as plates are cleared.
 - **Saves.** A whole dinner of random presses looked the same after a reload at each pause. A tab that
   was frozen, or came back by Back, overwrote neither another tab's dinner nor its best score.
 - **150 random dinners,** with every kind of order, crowded around the clearings. Nothing panicked,
-  no ship got stuck, each save replayed to the same fleet and score, and every ship that was called
-  home with 15 to 25 seconds left got there in time.
+  no ship got stuck, each save replayed to the same fleet and score, and no ship that was called home
+  missed the coffee when the first mate's figure said that it had time.
 
 ### For the owner to decide
 
