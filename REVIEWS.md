@@ -48,3 +48,60 @@ dinner.
 The claims set limits on a captain, but don't make one obey. In a copy, I had every docking ship load
 nothing, forget which goods it has orders to load, and skip unloading under Unload all. All 167 claims
 were still proved. The real code does obey, and has tests for it.
+
+## 2027-01-08, of 38cef3e: one small bug, in high contrast
+
+The code is the same as in the review above, so I looked where that one didn't.
+
+### What I tried
+
+All of this was the built page in Chromium, with phones and display settings emulated.
+
+- **Older saves.** 60 random dinners without undos, each of its own seed, showed the same score, fleet,
+  warehouses and Log here as in a build from before undo. So did the 20 without cargo orders, in a
+  build from before those.
+- **Double clicks on eight buttons that aren't purchases,** at nine sizes. None abandoned a dinner or
+  ended a call home.
+- **Changes in mid-gesture.** I turned the phone while plotting, held a dish while it was cleared and
+  through the coffee, put two fingers down, and removed a stop while moving it by keyboard.
+- **The player's setup.** I tried high contrast, large type, small laptop windows, blocked storage and
+  a processor six times slower. The dinner kept time, and a save of 4,500 orders loaded in a second.
+
+With `stet eval`, I also checked 5,000 seeds' tables, and no two dishes came to rest together.
+
+### The bug
+
+**In high contrast, the selected ship's card has no name.** Turn on forced colors, as a Windows
+contrast theme does (I used Chromium's `forced-colors: active`), and press Take command. The card
+should say "Peppercorn", since the advice and the plotting panel call a ship by its name. The name is
+black on black in a dark theme, and white on white in a light one. With two ships, the one that isn't
+selected has a box around its name, so it looks like the selected one. The game can still be played.
+
+### For the owner to decide
+
+The worst is first. Times are in everyone's first dinner. In 1 to 3, Peppercorn is routed Saltcombe,
+Soupthampton, Breadford, Sugar Bowl at 0 s.
+
+1. **Following the first mate sells most of a stockpile at a quarter of its price.** At 70 s, stockpile
+   soup at Breadford, and route a new ship Soupthampton, Breadford. At 241 s there are 24, and the
+   advice is "Roastock is begging for soup". Press Open it, and route Peppercorn Breadford, Roastock.
+   Roastock gets 8 for 1,172, and Breadford gets 16 for 552, while Roastock would pay 150 a crumb. The
+   README says that an open warehouse supplies its own market under any orders, so the player can't
+   stop it. That route's summary also says "Earns nothing", since the soup is gone before the laps that
+   count.
+2. **Only one warehouse is warned of before a clearing.** At 240 s, stockpile crumbs at Breadford and
+   salt at Saltcombe, and route between them. Open Breadford's at 329 s. The warning names only
+   Breadford, while the captain goes on buying for Saltcombe, which is lost with 64 crumbs. Advice on
+   a warehouse also hides "needs a route", and "is begging for" can stay up for 90 s.
+3. **A stockpile that's left filling through dessert costs score without a word.** At 240 s, stockpile
+   berries at Canterberry, and route Canterberry, Sugar Bowl. The captain spends 1,080 of the bowl on it
+   during dessert, though three dishes want berries then. Nothing says to open it, and the reckoning
+   doesn't list the 120 crumbs that are left.
+4. **In a small desktop window, the table turns or shrinks in mid-plot.** At 960×800, pick Saltcombe,
+   Soupthampton and Breadford. The third pick turns the table from upright to sideways, so every dish
+   moves. At 960×950, opening the orders of a route of four does the same. At 900×560, eight stops
+   with one's orders open leave the table 161 pixels wide.
+5. **A finger can't bring up Refit's tip.** Neither a tap nor a long press showed it. So on a phone,
+   nothing says what a refit does, or that it can be undone, until it has been bought.
+6. **A double click can fall through to a dish.** At 320×568, a double tap on Save orders at 400 s
+   also picked Tartmouth. That starts a new route, and the dinner waits until it's canceled.
