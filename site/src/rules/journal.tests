@@ -1,5 +1,7 @@
 import random
-import ./whims { any_order }
+import ./game { with_warehouse }
+import ./menu { Good }
+import ./whims { any_change_of_cargo, any_of, any_order, any_warehouse }
 
 test "a saved dinner is restored exactly" (seed: Int, plan: List<(u8, Order)>) {
   var game = Game(seed), journal = Journal { seed }
@@ -61,5 +63,31 @@ test "dinners of random orders, with none for cargo, play out to these figures" 
   expect figures == [
     (344, 128, 3965), (776, 94, 3595), (189, 347, 14_793), (1149, 296, 10_563), (4001, 157, 7776),
     (5168, 477, 17_258),
+  ]
+}
+
+// These figures were taken before a warehouse kept anything back for a stop that pays more.
+test "dinners in which no warehouse holds what its own plate wants play out to these figures" {
+  var figures = List<(Int, Int, Int)>()
+  for seed in 1..=6 {
+    var game = Game(seed), rng = random.new(seed)
+    expect game.obey(:set_route(0, [:salt, :soup, :bread, :sugar]))
+    while not game.is_over() {
+      site = any_of(game.dishes().filter(it => it != :sugar), edit rng)
+      unwanted = Good.all.filter(good => not site.is_buyer_of(good))
+      game = with_warehouse(game, site, any_warehouse(unwanted, edit rng))
+      order = any_order(game, edit rng)
+      if order is :stockpile(dish, good) and dish.is_buyer_of(good) { continue }
+      _ = game.obey(order)
+      if rng.below(6) == 0 { expect game.obey(any_change_of_cargo(game, edit rng)) }
+      game.run_until(game.tick + rng.below(200))
+    }
+
+    figures.push((game.bowl, game.delivered(), game.ships.sum(ship => ship.profit)))
+  }
+
+  expect figures == [
+    (163, 39, 1763), (1519, 301, 10_219), (6646, 248, 13_245), (1545, 261, 10_921),
+    (2008, 241, 13_216), (1065, 209, 10_521),
   ]
 }

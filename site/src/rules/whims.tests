@@ -4,6 +4,7 @@ import ./cargo { CargoOrders, Load, StopOrders, Unload }
 import ./game { Game }
 import ./menu { Dish, Good }
 import ./orders { Order }
+import ./port { Warehouse }
 
 pub fn any_of<T: Copy>(items: [T], edit rng: random.Rng) -> T { items[rng.below(items.size)] }
 
@@ -57,4 +58,14 @@ pub fn any_cargo_orders(route: [Dish], game: Game, edit rng: random.Rng) -> Carg
 pub fn any_change_of_cargo(game: Game, edit rng: random.Rng) -> Order {
   ship = rng.below(game.ships.size)
   :set_cargo(ship, any_cargo_orders(game.ships[ship].voyage.route, game, edit rng))
+}
+
+// It's open, and has up to 40 crumbs of each of two of these goods.
+pub fn any_warehouse(goods: [Good], edit rng: random.Rng) -> Warehouse {
+  var warehouse = Warehouse {}
+  for good in rng.sample(goods, 2) {
+    for _ in 0..rng.below(41) { expect warehouse.stock.load(good) }
+  }
+
+  warehouse
 }
