@@ -85,6 +85,9 @@ pub fn trade(
 
   claim if outlook.orders.unload == :nothing { Port.sell never called and Port.store never called }
 
+  // Stock isn't sold to its own plate by way of the hold.
+  claim before Port.sell(_, _, _, _) { Port.fetch never called }
+
   // A good that the ship has orders to load is never sold off as a leftover.
   claim before Port.sell(market, good, _, _) {
     market.dish.is_buyer_of(good) or not outlook.goods_to_load.has(good)

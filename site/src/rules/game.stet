@@ -408,6 +408,11 @@ fn Game.sail(edit self, index: Int) {
   claim @ships[index].voyage.is_a_tick_after(before.voyage, @ports, before.hull.speed)
   claim @ships[index].voyage.is_at(dish) or identical(@ports[dish], (old @ports)[dish])
 
+  // No stock is sold to its own plate that this ship could load for a stop that pays more.
+  claim before Port.sell_stored(market, good, _) {
+    not before.voyage.could_sell_dearer(good, market, old @ports)
+  }
+
   // No other ship or port is touched.
   claim every i, ship in @ships { i == index or identical(ship, (old @ships)[i]) }
   claim every other: Dish {

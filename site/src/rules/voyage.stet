@@ -1,5 +1,5 @@
 import ./cargo { CargoOrders }
-import ./menu { Dish }
+import ./menu { Dish, Good }
 import ./point { Point }
 import ./port { Port }
 
@@ -34,6 +34,18 @@ pub fn Voyage.new(place: Point) -> Voyage { Voyage { place } }
 
 pub spec fn Voyage.keeps_to(self, ports: Ports) -> Bool {
   ports.has(@port) and every stop in @route { ports.has(stop) }
+}
+
+// Its orders let it load this good here, and another stop that it may unload at wants that and pays
+// more. Unload all is an order to sell here regardless.
+pub spec fn Voyage.could_sell_dearer(self, good: Good, here: Port, ports: Ports) -> Bool {
+  orders = cargo.at(here.dish, @cargo_orders)
+  orders.unload != :everything and orders.load.allows(1, good) and any stop in @route {
+    stop != here.dish
+      and stop.is_buyer_of(good)
+      and cargo.at(stop, @cargo_orders).unload != :nothing
+      and ports[stop].stall(good).bid > here.stall(good).bid
+  }
 }
 
 pub fn Voyage.is_home(self) -> Bool { @is_at(:sugar) }

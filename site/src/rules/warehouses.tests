@@ -1,9 +1,12 @@
 // What an open warehouse sells to its own plate. Ticks are tenths of a second.
+import random
 import ./cargo { CargoOrders }
-import ./game { Game, next_call }
+import ./game { Game, next_call, with_warehouse }
 import ./journal { Given, Journal }
-import ./menu { Dish }
+import ./menu { Dish, Good }
 import ./orders { Order }
+import ./port { Warehouse }
+import ./whims { any_cargo_orders, any_route, any_warehouse }
 
 // Everyone's first dinner at 241 s, when Breadford's 24 soup have just been opened to ships.
 pub fn with_soup_stockpile() -> Journal {
@@ -41,4 +44,68 @@ test "a stockpile is kept for Roastock, and none of it is sold to Breadford" {
   }
 
   expect game.ships[0].strongbox == 3516 and soup_in(game) == (0, 0)
+}
+
+// How many of its `stock` a warehouse should sell, where Peppercorn has just unloaded.
+fn due_to_be_sold(good: Good, stock: Int, game: Game) -> Int {
+  ship = game.ships[0]
+  (here, orders) = (ship.voyage.port, ship.voyage.cargo_orders)
+  is_ruled_out = match cargo.at(here, orders).load {
+    :captains_choice => false
+    :up_to(_, other) => other != good
+    :nothing => true
+  }
+
+  ignores_route = is_ruled_out or cargo.at(here, orders).unload == :everything
+  rivals = ship.voyage.route.filter(stop => {
+    stop != here and stop.wanted().has(good) and cargo.at(stop, orders).unload != :nothing
+  })
+
+  var sold = 0, price: Int = game.ports[here].stall(good).bid
+  while here.wanted().has(good) and sold < min(stock, ship.hull.capacity) {
+    if price <= good.home_price { break }
+    if not ignores_route and rivals.any(it => game.ports[it].stall(good).bid > price) { break }
+    sold += 1
+    price -= 1
+  }
+
+  sold
+}
+
+// Plays through Peppercorn's next call twice. What the warehouse sold there shows in the prices,
+// beside those of a twin in which it was empty.
+fn expect_right_sales(edit game: Game) {
+  var before = copy game
+  while game.ships[0].receipt?.tick != before.tick + 1 {
+    before = copy game
+    if game.is_over() { return }
+    game.step()
+  }
+
+  here = game.ships[0].voyage.port
+  if not before.has_warehouse(here) { return }
+  var twin = with_warehouse(before, here, Warehouse {})
+  twin.step()
+  for good in Good.all.filter(it => it != here.makes) {
+    sold = twin.ports[here].stall(good).bid - game.ports[here].stall(good).bid
+    expect sold == due_to_be_sold(good, before.ports[here].stored(good), twin)
+  }
+}
+
+test "at every call, a warehouse sells just the crumbs that no other stop pays more for" (
+  seed: Int,
+) {
+  set_time_limit(120s)
+  var game = Game(seed), rng = random.new(seed)
+  while not game.is_over() {
+    route = any_route(game, edit rng)
+    for stop in game.dishes().filter(it => it != :sugar) {
+      game = with_warehouse(game, stop, any_warehouse(stop.wanted(), edit rng))
+    }
+
+    expect game.obey(:set_route(0, route))
+    expect game.obey(:set_cargo(0, any_cargo_orders(route, game, edit rng)))
+    if rng.below(8) == 0 { _ = game.obey(:refit(0)) }
+    for _ in 0..=rng.below(2 * route.size) { expect_right_sales(edit game) }
+  }
 }
