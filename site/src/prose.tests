@@ -4,6 +4,7 @@ import ./rules/clock
 import ./rules/game { SeenCall, calls_in_three_laps }
 import ./rules/port { Port }
 import ./rules/ship { Hull, laden }
+import ./rules/warehouses { with_soup_stockpile }
 import ./rules/whims { any_cargo_orders, any_of, any_order, any_route }
 
 fn opening_summary(route: [Dish], hull: Hull = :skiff, cargo: [(Good, Int)] = []) -> Text {
@@ -60,6 +61,13 @@ test "an open warehouse's sales to its own port are a haul, in its usual place" 
   expect game.obey(:open_warehouse(:bread))
   expect route_summary([:butter, :bread], Map(), laden(:skiff, [(:soup, each(0, 1))]), game)
     .starts_with("Hauls butter to Breadford, crumbs to Butterwick and soup to Breadford. A lap")
+}
+
+test "a stockpile that's kept for a better buyer is hauled there alone" {
+  game = with_soup_stockpile().replay()
+  summary = route_summary([:bread, :roast], Map(), game.ships[0], game)
+  expect summary.starts_with("Hauls soup to Roastock. A lap")
+  expect summary.ends_with("Earns about 2,910 a minute.")
 }
 
 expect cargo_summary(Forecast { hauls: [], left_behind: [:salt], earnings: 0 })

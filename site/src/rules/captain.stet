@@ -26,20 +26,42 @@ pub fn Outlook.along(route: [Dish], orders: CargoOrders, here: Dish, ports: Port
     if it.load is :up_to(_, good) { result.goods_to_load.has(good) }
   }
 
+  // No buyer is overlooked.
+  claim every stop in route {
+    if stop != here and cargo.at(stop, orders).unload != :nothing {
+      ports.get(stop) is some(port) and result.counts_on(port)
+    }
+  }
+
   var outlook = Outlook {
     orders: cargo.at(here, orders),
     sells_leftovers: route.size >= 2,
     goods_to_load: cargo.goods_to_load(orders),
   }
 
-  for stop in route {
+  for at, stop in route {
+    invariant every it in route[..at] {
+      if it != here and cargo.at(it, orders).unload != :nothing {
+        ports.get(it) is some(port) and outlook.counts_on(port)
+      }
+    }
+
     if stop != here and cargo.at(stop, orders).unload != :nothing { outlook.add(ports[stop]) }
   }
 
   outlook
 }
 
+spec fn Outlook.counts_on(self, port: Port) -> Bool {
+  every good: Good {
+    not port.dish.is_buyer_of(good) or @buyers.has(port.stall(good))
+  }
+}
+
 fn Outlook.add(edit self, port: Port) {
+  claim @counts_on(port)
+  claim every stall in old @buyers { @buyers.has(stall) }
+
   for good in port.dish.wanted() { @buyers.push(port.stall(good)) }
   if port.warehouse is some(warehouse) and warehouse.stockpiling is some(good) {
     @stockpile_room.get_or_insert(good, 0) += warehouse.stock.room()
@@ -51,6 +73,19 @@ fn Outlook.demand_above(self, good: Good, price: Int) -> Int {
   to_sell = @buyers.sum(stall => if stall.good == good { max(0, stall.bid - price) } else { 0 })
   to_store = if price <= stockpile_limit { @stockpile_room.get(good) else 0 } else { 0 }
   to_sell + to_store
+}
+
+// Whether a crumb in the warehouse here should be kept for a stop that pays more than this price.
+fn Outlook.saves_stock(self, good: Good, price: Int) -> Bool {
+  may_load = match @orders.load {
+    :captains_choice => true
+    :up_to(_, it) => it == good
+    :nothing => false
+  }
+
+  may_load
+    and @orders.unload != :everything
+    and @buyers.any(stall => stall.good == good and stall.bid > price)
 }
 
 fn Outlook.is_leftover(self, good: Good) -> Bool {
@@ -99,7 +134,7 @@ pub fn trade(
 
   var moves: Moves = []
   if outlook.orders.unload != :nothing { moves += unload(edit port, edit hold, edit cash, outlook) }
-  moves += supply_market(edit port, hold, edit cash)
+  moves += supply_market(edit port, hold, edit cash, outlook)
   match outlook.orders.load {
     :captains_choice => moves += load_for_route(edit port, edit hold, edit cash, outlook)
     :up_to(quota, good) => moves += top_up(good, quota, edit port, edit hold, edit cash)
@@ -186,8 +221,9 @@ fn sell(good: Good, edit port: Port, edit hold: Hold, edit cash: Int, outlook: O
   moves
 }
 
-// The crew carries up to a shipload of each good from an open warehouse to this port's own market.
-fn supply_market(edit port: Port, hold: Hold, edit cash: Int) -> Moves {
+// The crew carries up to a shipload of each good from an open warehouse to this port's own market,
+// until another stop would pay more for the next crumb.
+fn supply_market(edit port: Port, hold: Hold, edit cash: Int, outlook: Outlook) -> Moves {
   claim books(port, hold, cash) == old books(port, hold, cash)
 
   if not port.has_open_warehouse() { return [] }
@@ -198,6 +234,7 @@ fn supply_market(edit port: Port, hold: Hold, edit cash: Int) -> Moves {
     for _ in 0..min(hold.capacity, port.stall(good).bid - good.home_price) {
       invariant books(port, hold, cash) == old books(port, hold, cash)
 
+      if outlook.saves_stock(good, port.stall(good).bid) { break }
       if port.sell_stored(good, edit cash) {
         port.delivered += 1
         moves.push(:delivered_from_warehouse(good))

@@ -99,10 +99,21 @@ test "a stockpile of the port's own good grows by a load at each call" {
   expect visit.port.warehouse?.stock.count(:crumbs) == 10 and visit.cash == 1000 - 115
 }
 
-test "an open warehouse supplies its own port and the route" {
+test "an open warehouse supplies its own port while no stop pays more, and then the route" {
+  (buyer, takings, left) = each((Dish.salt, 180, 10), (Dish.roast, 0, 15))
   var visit = visit_to(:bread)
   visit.port.warehouse = Warehouse { stock: filled(120, :soup, 25) }
-  visit.trade_before([:roast])
+  visit.trade_before([buyer])
+  expect visit.cash == 1000 + takings and visit.hold.count(:soup) == 10
+  expect visit.port.warehouse?.stock.count(:soup) == left
+}
+
+test "a stockpile on the route is no reason for a warehouse to keep anything back" {
+  var shed = Port(:butter, Point {}), outlook = Outlook {}, visit = visit_to(:bread)
+  shed.warehouse = Warehouse { stockpiling: :soup }
+  outlook.add(shed)
+  visit.port.warehouse = Warehouse { stock: filled(120, :soup, 25) }
+  trade(edit visit.port, edit visit.hold, edit visit.cash, outlook)
   expect visit.cash == 1000 + 335 and visit.hold.count(:soup) == 10
   expect visit.port.warehouse?.stock.count(:soup) == 5
 }
@@ -148,7 +159,7 @@ test "topping up stops for want of room or money, and not at any price" {
 test "an open warehouse supplies its market first, and then the quota, and nothing else is loaded" {
   var visit = visit_to(:bread)
   visit.port.warehouse = Warehouse { stock: filled(120, :soup, 14) }
-  visit.trade_as_told([:roast, :butter], told(:bread, load: :up_to(6, :soup)))
+  visit.trade_as_told([:roast, :butter], told(:bread, load: :up_to(6, :soup), unload: :everything))
   expect visit.cash == 1000 + 335 and visit.hold.count(:soup) == 4 and visit.hold.total() == 4
 }
 

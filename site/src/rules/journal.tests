@@ -41,8 +41,10 @@ test "a whole saved dinner plays out to these figures" {
   ]
   orders = plan.map(((tick, order)) => Given { tick, order })
   game = Journal { seed: 1, tick: 4800, orders }.replay()
+
+  // Breadford keeps 16 soup for Roastock, and loses them, since Caraway always comes back full.
   expect (game.bowl, game.delivered(), game.lost(), game.ships.map(ship => ship.profit))
-    == (16_002, 404, 0, [9718, 7684])
+    == (15_514, 388, 16, [9718, 7196])
 }
 
 // These figures were taken before there were cargo orders.

@@ -1,6 +1,6 @@
 // What an open warehouse sells to its own plate. Ticks are tenths of a second.
 import random
-import ./cargo { CargoOrders }
+import ./cargo { CargoOrders, told }
 import ./game { Game, next_call, with_warehouse }
 import ./journal { Given, Journal }
 import ./menu { Dish, Good }
@@ -44,6 +44,47 @@ test "a stockpile is kept for Roastock, and none of it is sold to Breadford" {
   }
 
   expect game.ships[0].strongbox == 3516 and soup_in(game) == (0, 0)
+}
+
+test "under Unload all, the warehouse sells to Breadford, whatever Roastock pays" {
+  var game = routed([:bread, :roast], told(:bread, unload: :everything))
+  game.run_until(2423)
+  expect game.ships[0].strongbox == 276 and soup_in(game) == (8, 8)
+  game.run_until(2801)
+  expect game.ships[0].strongbox == 1724 and soup_in(game) == (0, 0)
+}
+
+test "soup is kept only if the orders let it be loaded here and unloaded there" {
+  (orders, takings, soup) = each(
+    (told(:bread, load: :nothing), 276, (0, 16)),
+    (told(:bread, load: :up_to(1, :crumbs)), 276 - 7, (0, 16)),
+    (told(:roast, unload: :nothing), 276, (0, 16)),
+    (told(:bread, load: :up_to(5, :soup)), 0, (5, 19)),
+    (told(:bread, unload: :nothing), 0, (8, 16)),
+    (told(:roast, unload: :everything), 0, (8, 16)),
+  )
+  var game = routed([:bread, :roast], orders)
+  game.run_until(2423)
+  expect game.ships[0].strongbox == takings and soup_in(game) == soup
+}
+
+test "a warehouse sells down to the other stop's price, and sells in a tie" {
+  var game = routed([:bread, :salt], Map())
+  game.run_until(2423)
+  expect game.ships[0].strongbox == 38 + 37 + 36 + 35 + 34 and soup_in(game) == (8, 11)
+}
+
+test "another ship's route keeps nothing back" {
+  var game = routed([:bread, :sugar], Map())
+  expect game.obey(:set_route(1, [:roast, :bread]))
+  game.run_until(2423)
+  expect game.ships[0].strongbox == 276 and soup_in(game) == (0, 16)
+}
+
+test "a saved dinner keeps its stockpile for Roastock too" {
+  var saved = Journal { ..with_soup_stockpile(), tick: 3073 }
+  saved.orders.push(Given { tick: 2410, order: :set_route(0, [:bread, :roast]) })
+  expect saved.replay().ships[0].strongbox == 3516
 }
 
 // How many of its `stock` a warehouse should sell, where Peppercorn has just unloaded.
