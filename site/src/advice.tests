@@ -1,4 +1,5 @@
 import random
+import ./rules/cargo { told }
 import ./rules/game { next_call, with_empty_bowl, with_warehouse }
 import ./rules/menu { Dish }
 import ./rules/port { Warehouse }
@@ -152,4 +153,33 @@ test "an empty bowl's advice offers to bank just if the ship would call elsewher
     var later = copy game
     expect (said?.remedy is none) == (next_call(edit later).1 == :sugar)
   }
+}
+
+// The refit at 15.9 s takes the last grain, with nothing aboard or to bank.
+fn ruined_by_a_refit() -> Game {
+  var game = Game(1)
+  expect game.obey(:set_route(0, [:salt, :butter, :sugar]))
+  expect game.obey(:set_cargo(0, told(:salt, load: :up_to(4, :salt))))
+  game.run_until(159)
+  expect game.obey(:refit(0)) and game.bowl == 0
+  game
+}
+
+test "an undo that would refill the bowl is pointed out, for as long as it's offered" {
+  var game = ruined_by_a_refit()
+  for tick in [159, 358] {
+    expect advice_at(edit game, tick) == Advice {
+      headline: "The Sugar Bowl is all but empty",
+      detail: "Captains buy on its credit. Undoing Peppercorn's refit would return 800.",
+    }
+  }
+
+  expect advice_at(edit game, 359).detail.ends_with("it may be best to start over.")
+}
+
+test "a player who undoes the refit can afford another ship" {
+  var game = ruined_by_a_refit()
+  game.run_until(200)
+  expect game.obey(:undo_refit(0)) and game.bowl == 800
+  expect for_game(game).headline == "You can afford another ship"
 }
