@@ -1,10 +1,10 @@
 import random
-import ./rules/cargo { told }
-import ./rules/game { next_call, with_empty_bowl, with_warehouse }
+import ./rules/cargo { both, told }
+import ./rules/game { next_call, rich_game, with_empty_bowl, with_warehouse }
 import ./rules/menu { Dish }
 import ./rules/port { Warehouse }
 import ./rules/ship { laden, with_takings }
-import ./rules/whims { any_route, any_sailing_order }
+import ./rules/whims { any_of, any_route, any_sailing_order }
 
 fn advice_at(edit game: Game, tick: Int) -> Advice {
   game.run_until(tick)
@@ -182,4 +182,47 @@ test "a player who undoes the refit can afford another ship" {
   game.run_until(200)
   expect game.obey(:undo_refit(0)) and game.bowl == 800
   expect for_game(game).headline == "You can afford another ship"
+}
+
+// Each ship whose undo would be obeyed, oldest first, with what the bowl would gain.
+fn refunds_in(game: Game) -> List<(Text, Int)> {
+  var refunds = List<(Text, Int)>()
+  for index, ship in game.ships {
+    var trial = copy game
+    if trial.obey(:undo_refit(index)) { refunds.push((ship.name, trial.bowl - game.bowl)) }
+  }
+
+  refunds
+}
+
+test "whatever the fleet's refits, starting over is suggested only when none can be undone" (
+  seed: Int,
+) {
+  var game = rich_game(100_000), rng = random.new(seed)
+  idle = both(told(:butter, load: :nothing), told(:bread, load: :nothing))
+  for index in 0..4 {
+    if index > 0 { expect game.obey(:buy_ship) }
+    expect game.obey(:set_route(index, [:butter, :bread])) and game.obey(:set_cargo(index, idle))
+  }
+
+  // The ships have nothing to bank or to sell, until one is left to its captain.
+  trading_tick = rng.below(1500)
+  while game.tick < 1100 {
+    index = rng.below(game.ships.size)
+    _ = game.obey(any_of([Order.refit(index), :undo_refit(index)], edit rng))
+    if game.tick > trading_tick { expect game.obey(:set_cargo(0, Map())) }
+    broke = with_empty_bowl(game, game.ships)
+    said = for_game(broke)
+    has_means = broke.sugar_aloft() > 0 or broke.ships.any(ship => ship.hold.total() > 0)
+    refunds = refunds_in(broke)
+    expect said.detail.contains("start over") == (refunds.is_empty() and not has_means)
+    if refunds.first() is some((name, price)) and not has_means {
+      expect said.detail.ends_with(". Undoing {name}'s refit would return {price.with_commas()}.")
+      expect said.remedy is none
+    } else {
+      expect not said.detail.contains("Undoing")
+    }
+
+    game.run_until(game.tick + rng.below(120))
+  }
 }
