@@ -4,6 +4,7 @@ import ./rules/clock
 import ./rules/game { Game }
 import ./rules/menu { Good }
 import ./rules/orders { Order }
+import ./rules/ship { Ship }
 import ./rules/trades
 
 // No remedy costs anything, since the advice may change just as its button is pressed.
@@ -114,6 +115,8 @@ fn on_empty_bowl(game: Game) -> Advice? {
     "Sugar will come when the cargo aboard is sold."
   } else if game.ports.any((_, port) => (port.warehouse?.stock.total() else 0) > 0) {
     "Sugar will come when your warehouse's stock is sold."
+  } else if oldest_to_undo(game) is some(ship) {
+    "Undoing {ship.name}'s refit would return {ship.hull.refit_price.with_commas()}."
   } else {
     "With nothing to bank or to sell, it may be best to start over."
   }
@@ -124,6 +127,14 @@ fn on_empty_bowl(game: Game) -> Advice? {
     detail: "Captains buy on its credit. {prospects}",
     remedy: if can_bank { :give("Bank them", :bank(index)) } else { none },
   }
+}
+
+fn oldest_to_undo(game: Game) -> read Ship? {
+  for index, ship in game.ships {
+    if Order.undo_refit(index).is_allowed_in(game) { return ship }
+  }
+
+  none
 }
 
 fn on_craving(game: Game) -> Advice? {

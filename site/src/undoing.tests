@@ -1,6 +1,7 @@
 // The button that undoes a refit.
 import test_tabs { BrowserTab, css, in_row, wait }
 import ./playing { resume, text_of }
+import ./rules/cargo { told }
 import ./rules/journal { Given, Journal }
 import ./rules/orders { Order }
 
@@ -116,4 +117,17 @@ test "the keyboard can undo a refit, and pressing again buys nothing" {
   expect tab.is_focused(undo)
   for _ in 0..2 { tab.press(key) }
   expect text_of(tab, "#bowl, .undo") == "840" and tab.is_focused(css(".ship"))
+}
+
+test "the first mate points out an undo, and leaves the button to the ship's card" {
+  orders = told(:salt, load: :up_to(4, :salt))
+  tab = resume(
+    first_dinner([(0, :set_route(0, [:salt, :butter, :sugar])), (0, :set_cargo(0, orders))], 159)
+  )
+  tab.click("Refit · 800")
+  expect text_of(tab, "#bowl, #headline, .words p, .helm button")
+    == "0 | The Sugar Bowl is all but empty | "
+      + "Captains buy on its credit. Undoing Peppercorn's refit would return 800. | Carry on"
+  tab.click(undo)
+  expect text_of(tab, "#bowl, #headline") == "800 | You can afford another ship"
 }
