@@ -82,6 +82,18 @@ test "a summary ends with what the route earns or costs" {
     .ends_with("takings. Costs about 630 a minute.")
 }
 
+test "a dish counts as where it's going, from the tick that its pass begins" {
+  (tick, ending) = each(
+    (2199, "A lap takes 10 s. Earns about 2,060 a minute."),
+    (2212, "A lap takes 17 s. Earns about 1,190 a minute."),
+    (2230, "A lap takes 17 s. Earns about 1,190 a minute."),
+  )
+  var game = Game(1)
+  expect game.obey(:set_route(0, [:butter, :bread, :sugar]))
+  game.run_until(tick)
+  expect route_summary([:butter, :bread], Map(), game.ships[0], game).ends_with(ending)
+}
+
 fn summary_as_told(route: [Dish], orders: CargoOrders) -> Text {
   route_summary(route, orders, laden(:skiff, []), Game(1))
 }
