@@ -173,6 +173,7 @@ fn expect_true_summary(route: [Dish], orders: CargoOrders, ship: Ship, game: Gam
   expect named_in(summary, "Hauls ", ".") == (if hauls.size > 3 { hauled } else { hauls }).sorted()
   expect named_in(summary, "Leaves ", " behind.") == left.sorted()
   expect summary.contains("No stop wants") == (hauls.is_empty() and left.is_empty())
+  expect summary.contains("A lap takes {calls[route.size].ticks.ceil_div(10)} s")
   expect summary.ends_with(true_ending(calls))
 }
 
@@ -190,6 +191,21 @@ test "all through a dinner, a summary says just what the ship then delivers and 
     for _ in 0..12 {
       game.run_until(game.tick + rng.below(4 * clock.ticks_per_second))
       if game.tick > 600 { _ = game.obey(any_order(game, edit rng)) }
+    }
+  }
+}
+
+test "a summary is true just before a stop is passed, on its way, and as it lands" (seed: Int) {
+  set_time_limit(120s)
+  var game = Game(seed), rng = random.new(seed)
+  for pass in rng.sample(game.evening.passes, 4).sorted_by(it => it.tick) {
+    game.run_until(pass.tick - 1)
+    var route = any_route(game, edit rng)
+    if not route.has(pass.dish) { route[rng.below(route.size)] = pass.dish }
+    ship = laden(any_of(Hull.all, edit rng), [])
+    for tick in [pass.tick - 1, pass.tick, pass.tick + 1 + rng.below(29), pass.tick + 30] {
+      game.run_until(tick)
+      expect_true_summary(route, any_cargo_orders(route, game, edit rng), ship, game)
     }
   }
 }

@@ -21,14 +21,28 @@ pub fn with_warehouse(take game: Game, dish: Dish, take warehouse: Warehouse) ->
 // A call's port as it was before and after, and the ticks and the ship's profit up to then.
 pub data SeenCall { before: Port, after: Port, ticks: Int, profit: Int }
 
+// A dish that the Log says is being passed is put where the real game then sets it down.
+fn with_passes_over(take game: Game) -> Game {
+  for entry in copy game.chronicle {
+    :passed(pass) = entry.news else continue
+    if entry.tick + 30 <= game.tick { continue }
+    var later = copy game
+    later.run_until(entry.tick + 30)
+    game.ports[pass.dish].place = later.ports[pass.dish].place
+  }
+
+  game
+}
+
 // Sails three laps in the real game, with the diners and the other ships taken away. This is the
 // model for a route's summary.
 pub fn calls_in_three_laps(
   route: [Dish],
   orders: CargoOrders,
   ship: Ship,
-  dinner: Game,
+  plotted_in: Game,
 ) -> List<SeenCall> {
+  dinner = with_passes_over(plotted_in)
   evening = Evening { first_places: Map.of(dinner.dishes(), it => (it, dinner.ports[it].place)) }
   var sailor = ship
   sailor.voyage = voyage.Voyage(dinner.ports[route[0]].place)
