@@ -56,11 +56,16 @@ pub fn Evening.new(seed: Int) -> Evening {
 
 // Where a dish is. `time` is in ticks, and may fall between two, for drawing.
 pub fn Evening.place_of(self, dish: Dish, time: F64) -> Point {
-  pass = @passes.last_where(it => it.dish == dish and F64(it.tick) <= time) else {
+  pass = @latest_pass(dish, time) else {
     return @first_places.get(dish) else panic("every dish is given a place")
   }
 
   pass.from.mix(pass.to, eased(time, F64(pass.tick), F64(pass_ticks)))
+}
+
+// The last of a dish's passes to have begun by this time.
+pub fn Evening.latest_pass(self, dish: Dish, time: F64) -> Pass? {
+  @passes.last_where(it => it.dish == dish and F64(it.tick) <= time)
 }
 
 pub fn Evening.craving_at(self, tick: Int) -> Craving? {

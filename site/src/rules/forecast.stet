@@ -58,6 +58,7 @@ fn rate_a_minute(takings: Int, ticks: Int) -> Int {
 // Nothing else happens meanwhile, except that prices drift.
 fn rehearse(route: [Dish], orders: CargoOrders, ship: Ship, game: Game) -> List<Call> {
   var ports = Map.of(route, stop => (stop, game.ports[stop])), hold = copy ship.hold
+  for stop in route { ports[stop].place = game.resting_place(stop) }
   var trip = Voyage(ports[route[0]].place), tick = game.tick
   trip.follow(route)
   var calls = List<Call>()

@@ -6,6 +6,7 @@ import ./evening { Craving, Evening, Pass }
 import ./ledger { books }
 import ./menu { Dish, Good }
 import ./orders { Order }
+import ./point { Point }
 import ./port { Port, Warehouse }
 import ./ship { Refit, Ship }
 import ./voyage { Ports }
@@ -81,6 +82,11 @@ pub fn Game.last_seen(self, dish: Dish) -> Port {
   }
 
   Port(dish, @evening.place_of(dish, 0.0))
+}
+
+// Where a dish stands, or where it's going if it's being passed. Routes are planned by this.
+pub fn Game.resting_place(self, dish: Dish) -> Point {
+  @evening.latest_pass(dish, F64(@tick))?.to else @ports[dish].place
 }
 
 // Whatever is made on the table, stored there or aboard a ship.

@@ -49,11 +49,11 @@ pub fn first_idle_ship(game: Game) -> Int? {
   game.ships.find_where(ship => needs_route(ship, game))
 }
 
-// How long one lap of a route takes while the dishes stay where they are.
+// How long one lap of a route takes once the dishes have come to rest, if they then stay there.
 pub fn lap_seconds(route: [Dish], hull: Hull, game: Game) -> Int {
   var ticks = 0
   for i, stop in route {
-    distance = game.ports[stop].place.distance_to(game.ports[route[(i + 1) % route.size]].place)
+    distance = game.resting_place(stop).distance_to(game.resting_place(route[(i + 1) % route.size]))
     ticks += flight_ticks(distance, hull) + voyage.docking_ticks
   }
 

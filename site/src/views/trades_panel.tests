@@ -1,5 +1,6 @@
 import test_tabs { becomes_true, css }
-import ../playing { resume_with_two_ships, sit_down, text_of }
+import ../playing { resume, resume_with_two_ships, sit_down, text_of }
+import ../rules/journal { Given, Journal }
 
 with test_tabs
 
@@ -26,4 +27,15 @@ test "laps are timed for the selected ship" {
   tab.click("Trades")
   row = text_of(tab, "tbody tr:nth-child(3)")
   expect row.starts_with("butter to Breadford") and row.ends_with(lap)
+}
+
+test "while a dish is being passed, a haul's lap and its summary both go by where it will land" {
+  (tick, lap, earnings) = each((2199, "10 s", "2,060"), (2212, "17 s", "1,190"))
+  orders = [Given { tick: 0, order: :set_route(0, [:butter, :bread, :sugar]) }]
+  tab = resume(Journal { seed: 1, tick, orders })
+  tab.click("Trades")
+  expect tab.texts(css("tbody tr"))
+    .any(row => row.starts_with("butter to Breadford") and row.ends_with(lap))
+  tab.click("butter to Breadford")
+  expect text_of(tab, "#summary").ends_with("A lap takes {lap}. Earns about {earnings} a minute.")
 }
