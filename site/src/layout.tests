@@ -8,7 +8,7 @@ import ./rules/menu { Dish }
 with test_tabs
 
 // A box is measured from the window's corner, so this fails if the page has had to scroll too.
-fn expect_on_screen(tab: BrowserTab, targets: [Text], size: (Int, Int)) {
+pub fn expect_on_screen(tab: BrowserTab, targets: [Text], size: (Int, Int)) {
   for target in targets {
     box = tab.bounding_box(target)
     expect box.x >= 0.0 and box.x + box.width <= F64(size.0)
