@@ -50,8 +50,9 @@ p { margin: 0.2rem 0 0; line-height: 1.25 }
   .helm { position: sticky; top: 0.25rem; z-index: 1 }
 }
 
-/* On a phone, a draft's height is fixed. Its stops scroll, and the summary and the buttons stay. */
-@media (max-width: 36rem), (orientation: landscape) and (max-height: 34rem) {
+/* On a phone or a desktop, a draft's height is limited. Its stops scroll, and the summary and the
+   buttons stay. */
+@media (max-width: 36rem), (orientation: landscape) and (max-height: 34rem), (width > 56rem) {
   .words:has(.stops) { display: flex; flex-direction: column; align-self: stretch; overflow-y: auto }
   .stops :global(:is(ul, li)) { max-width: 100% }
 
@@ -64,6 +65,21 @@ p { margin: 0.2rem 0 0; line-height: 1.25 }
     background:
       linear-gradient(var(--panel), var(--panel)) bottom / 100% 1rem no-repeat local,
       linear-gradient(transparent, #ecc77770) bottom / 100% 0.9rem no-repeat;
+  }
+}
+
+/* This leaves the stage two thirds of its height, even under a top bar of two rows. */
+@media (width > 56rem) and (height > 34rem) {
+  .helm:has(.stops) { flex-wrap: nowrap }
+  .words:has(.stops) { align-self: center; max-height: calc(100dvh / 3 + 0.5rem); overflow-y: visible }
+
+  /* The padding keeps a focus ring from being cut off. */
+  .stops {
+    margin: -0.2rem;
+    padding: 0.2rem;
+    scroll-padding: 0.2rem;
+    scrollbar-color: #ecc77770 var(--panel);
+    scrollbar-width: thin;
   }
 }
 
