@@ -37,6 +37,27 @@ PRESS = """async label => {
 FIND = """selector => [...document.querySelectorAll(selector)].map(
   it => ({ name: it.textContent, ...it.getBoundingClientRect().toJSON() }))"""
 
+# Each line of words and each button's icon that shows, in the dialog if there is one.
+FIND_WORDS_AND_ICONS = """() => {
+  const found = [], scope = document.querySelector("dialog[open]") ?? document.querySelector("main")
+  for (const element of scope.querySelectorAll("*")) {
+    if (!element.checkVisibility() || element.closest("select, .sr-only")) continue
+    if (element.matches("button svg, button:empty:not(.dish)")) {
+      const button = element.closest("button"), label = button.ariaLabel ?? button.textContent
+      const { x, y, width, height } = element.getBoundingClientRect()
+      found.push({ name: `the icon of ${label}`, x: x + width / 2 - 8, y: y + height / 2 - 8, width: 16, height: 16 })
+    }
+    if (element.getBoundingClientRect().width <= 1) continue
+    for (const node of element.childNodes) {
+      if (node.nodeType != Node.TEXT_NODE || !/\\w/.test(node.data)) continue
+      const range = new Range()
+      range.selectNode(node)
+      for (const line of range.getClientRects()) found.push({ name: node.data, ...line.toJSON() })
+    }
+  }
+  return found.filter(it => it.width > 6)
+}"""
+
 
 class Tab:
     """Chromium's one tab, driven through its debugging pipe."""
@@ -137,6 +158,28 @@ def faults_in_fleet(tab):
             yield f"{names[marks.index(True)]['name']}'s card isn't the one that's marked"
 
 
+def faults_in_every_panel(tab):
+    screens = [
+        ["Cargo orders and earnings", "Keys"],
+        ["Take command"],
+        ["Buy a ship · 500", "Butterwick", "Breadford", "Sugar Bowl"],
+        ["Orders at Breadford"],
+        ["Set sail", "Pause"],
+        ["Cargo orders"],
+        ["Cancel", "Trades"],
+        ["Warehouses"],
+        ["Menu"],
+        ["Log"],
+    ]
+    for presses in screens:
+        tab.press(*presses)
+        boxes = tab.run(FIND_WORDS_AND_ICONS)
+        assert len(boxes) > 10
+
+        # This much is enough for a button that's dimmed.
+        yield from unreadable(tab, boxes, 3)
+
+
 class QuietHandler(http.server.SimpleHTTPRequestHandler):
     def log_message(self, *_):
         pass
@@ -150,7 +193,7 @@ def main():
     threading.Thread(target=server.serve_forever, daemon=True).start()
     faults = set()
     for theme in ["dark", "light"]:
-        for find_faults in [faults_in_fleet]:
+        for find_faults in [faults_in_fleet, faults_in_every_panel]:
             with new_tab() as tab:
                 tab.start(theme)
                 faults |= {f"In a {theme} theme, {fault}." for fault in find_faults(tab)}
