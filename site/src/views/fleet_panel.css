@@ -30,3 +30,10 @@ ul { display: grid; gap: 0.5rem; margin: 0.6rem 0 0; padding: 0; list-style: non
 /* The name's button covers the whole card, under the other buttons. */
 .name { position: static; width: auto; background: none; font-size: 1.1rem; font-weight: bold }
 .name::after { content: ""; position: absolute; inset: 0 }
+
+/* High contrast takes away the card's tint, and gives every button a box. */
+@media (forced-colors: active) {
+  .ship.selected { outline: 3px solid Highlight; outline-offset: -3px }
+  .name { padding-inline: 0.3rem; margin-left: -0.3rem; border: 0 }
+  .selected .name { background: Highlight; color: HighlightText }
+}

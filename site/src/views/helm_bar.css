@@ -118,3 +118,8 @@ p { margin: 0.2rem 0 0; line-height: 1.25 }
   .chip { gap: 0.2rem; padding-right: 0.35rem }
   .stops :global(li > button:not(.chip)) { width: 24px; min-width: 0; height: 30px; min-height: 0; padding: 6px }
 }
+
+/* High contrast leaves the colors of icons and of the stops' handles alone. */
+@media (forced-colors: active) {
+  .chip :global(svg), .stops :global(li > [aria-pressed="false"]) { color: ButtonText }
+}
