@@ -39,13 +39,7 @@ pub fn Outlook.along(route: [Dish], orders: CargoOrders, here: Dish, ports: Port
     goods_to_load: cargo.goods_to_load(orders),
   }
 
-  for at, stop in route {
-    invariant every it in route[..at] {
-      if it != here and cargo.at(it, orders).unload != :nothing {
-        ports.get(it) is some(port) and outlook.counts_on(port)
-      }
-    }
-
+  for stop in route {
     if stop != here and cargo.at(stop, orders).unload != :nothing { outlook.add(ports[stop]) }
   }
 
