@@ -86,12 +86,12 @@ class Tab:
         assert "exceptionDetails" not in reply, (arguments[:1], reply)
         return reply["result"].get("value")
 
-    def start(self, theme):
+    def start(self, address, theme):
         """Opens everyone's first dinner, in a window so tall that nothing has to scroll."""
         media = {"forced-colors": "active", "prefers-color-scheme": theme, "prefers-reduced-motion": "reduce"}
         self.call("Emulation.setEmulatedMedia", features=[{"name": k, "value": v} for k, v in media.items()])
         self.call("Emulation.setDeviceMetricsOverride", width=1500, height=1200, deviceScaleFactor=1, mobile=False)
-        self.call("Page.navigate", url=os.environ["URL"])
+        self.call("Page.navigate", url=address)
         while not self.run(FIND, "dialog[open]"):
             time.sleep(0.1)
 
@@ -189,13 +189,13 @@ def main():
     signal.signal(signal.SIGALRM, lambda *_: sys.exit("it took too long"))
     signal.alarm(300)
     handler = functools.partial(QuietHandler, directory=os.environ["SITE"])
-    server = http.server.ThreadingHTTPServer(("127.0.0.1", int(os.environ["PORT"])), handler)
+    server = http.server.ThreadingHTTPServer(("127.0.0.1", 0), handler)
     threading.Thread(target=server.serve_forever, daemon=True).start()
     faults = set()
     for theme in ["dark", "light"]:
         for find_faults in [faults_in_fleet, faults_in_every_panel]:
             with new_tab() as tab:
-                tab.start(theme)
+                tab.start(f"http://127.0.0.1:{server.server_port}/", theme)
                 faults |= {f"In a {theme} theme, {fault}." for fault in find_faults(tab)}
 
     sys.exit("\n".join(sorted(faults)) or 0)
