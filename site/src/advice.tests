@@ -1,7 +1,6 @@
 import random
-import ./rules/cargo { both, told }
-import ./rules/game { next_call, rich_game, with_empty_bowl, with_warehouse }
-import ./rules/menu { Dish }
+import ./rules/dinners { both, give_at, next_call, played, routed, told, two_ships }
+import ./rules/game { rich_game, with_empty_bowl, with_warehouse }
 import ./rules/port { Warehouse }
 import ./rules/ship { laden, with_takings }
 import ./rules/whims { any_of, any_route, any_sailing_order }
@@ -59,9 +58,7 @@ test "a warehouse isn't pointed out for a good that it never got" {
 }
 
 test "a warehouse on the buyer's own plate needs only a ship to call there" {
-  var game = Game(1)
-  game.run_until(3400)
-  expect game.obey(:set_route(0, [:bread, :salad]))
+  var game = routed([:bread, :salad], at: 3400)
   while game.ships[0].hold.total() == 0 { game.step() }
   expect game.obey(:recall)
   game.run_until(3600)
@@ -94,17 +91,8 @@ test "a stockpile is pointed out just if it holds something that a buyer can't g
   }
 }
 
-fn two_ships_routed(first: [Dish], second: [Dish]) -> Game {
-  var game = Game(1)
-  for order in [Order.buy_ship, :set_route(0, first), :set_route(1, second)] {
-    expect game.obey(order)
-  }
-
-  game
-}
-
 test "a thriving player with an empty bowl is told to wait, and then to bank" {
-  var game = two_ships_routed([:butter, :bread], [:salt, :soup])
+  var game = played(two_ships())
   expect advice_at(edit game, 70) == Advice {
     headline: "The Sugar Bowl is all but empty",
     detail: "Captains buy on its credit. Sugar will come when the cargo aboard is sold.",
@@ -123,7 +111,7 @@ test "a thriving player with an empty bowl is told to wait, and then to bank" {
 test "an empty bowl's advice goes by takings, then cargo, then stock, and only then gives up" {
   takings: List<Size> = [each(0, 5, 9), each(0, 5, 9)]
   (cargo, stock) = (each(0, 1), each(0, 1))
-  var game = two_ships_routed([:butter, :bread], [:salt, :soup])
+  var game = played(two_ships())
   var ships = copy game.ships
   ships[0] = laden(:skiff, [(:salt, cargo)])
   ships[0].voyage = game.ships[0].voyage
@@ -157,11 +145,9 @@ test "an empty bowl's advice offers to bank just if the ship would call elsewher
 
 // The refit at 15.9 s takes the last grain, with nothing aboard or to bank.
 fn ruined_by_a_refit() -> Game {
-  var game = Game(1)
-  expect game.obey(:set_route(0, [:salt, :butter, :sugar]))
-  expect game.obey(:set_cargo(0, told(:salt, load: :up_to(4, :salt))))
-  game.run_until(159)
-  expect game.obey(:refit(0)) and game.bowl == 0
+  var game = routed([:salt, :butter, :sugar], told(:salt, load: :up_to(4, :salt)))
+  give_at(edit game, 159, [:refit(0)])
+  expect game.bowl == 0
   game
 }
 

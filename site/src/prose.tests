@@ -1,10 +1,9 @@
 import random
-import ./rules/cargo { both, told }
 import ./rules/clock
+import ./rules/dinners { both, butter_run, paying_route, played, routed, soup_stockpile, told }
 import ./rules/game { SeenCall, calls_in_three_laps }
 import ./rules/port { Port }
 import ./rules/ship { Hull, laden }
-import ./rules/warehouses { with_soup_stockpile }
 import ./rules/whims { any_cargo_orders, any_of, any_order, any_route }
 
 fn opening_summary(route: [Dish], hull: Hull = :skiff, cargo: [(Good, Int)] = []) -> Text {
@@ -64,7 +63,7 @@ test "an open warehouse's sales to its own port are a haul, in its usual place" 
 }
 
 test "a stockpile that's kept for a better buyer is hauled there alone" {
-  game = with_soup_stockpile().replay()
+  game = played(soup_stockpile())
   summary = route_summary([:bread, :roast], Map(), game.ships[0], game)
   expect summary.starts_with("Hauls soup to Roastock. A lap")
   expect summary.ends_with("Earns about 2,910 a minute.")
@@ -88,9 +87,7 @@ test "a dish counts as where it's going, from the tick that its pass begins" {
     (2212, "A lap takes 17 s. Earns about 1,190 a minute."),
     (2230, "A lap takes 17 s. Earns about 1,190 a minute."),
   )
-  var game = Game(1)
-  expect game.obey(:set_route(0, [:butter, :bread, :sugar]))
-  game.run_until(tick)
+  game = played(butter_run(until: tick))
   expect route_summary([:butter, :bread], Map(), game.ships[0], game).ends_with(ending)
 }
 
@@ -179,10 +176,7 @@ fn expect_true_summary(route: [Dish], orders: CargoOrders, ship: Ship, game: Gam
 
 test "all through a dinner, a summary says just what the ship then delivers and earns" (seed: Int) {
   set_time_limit(120s)
-  var game = Game(seed), rng = random.new(seed)
-
-  // This route pays for the orders that follow.
-  expect game.obey(:set_route(0, [:salt, :soup, :bread, :sugar]))
+  var game = routed(paying_route, seed: seed), rng = random.new(seed)
   while not game.is_over() {
     route = any_route(game, edit rng)
     ship = any_of(game.ships, edit rng)

@@ -1,7 +1,7 @@
 // A ship's cargo orders on its card, and changing them under way.
 import test_tabs { BrowserTab, css, in_row, wait }
 import ./playing { dish, resume, sit_down, text_of }
-import ./rules/cargo { both, told }
+import ./rules/dinners { both, told }
 import ./rules/journal { Given, Journal }
 import ./rules/orders { Order }
 

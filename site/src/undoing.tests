@@ -1,7 +1,7 @@
 // The button that undoes a refit.
 import test_tabs { BrowserTab, css, in_row, wait }
 import ./playing { resume, text_of }
-import ./rules/cargo { told }
+import ./rules/dinners { told }
 import ./rules/journal { Given, Journal }
 import ./rules/orders { Order }
 

@@ -1,6 +1,7 @@
 // Watches random dinners from outside, a tick at a time. The claims are mostly about one part of a
 // tick, and this checks that the parts add up. It has its own figures, so as not to share a slip.
 import random
+import ./dinners { paying_route, routed }
 import ./game { Game }
 import ./menu { Dish, Good }
 import ./point { Point }
@@ -125,10 +126,9 @@ fn audit_last_minute(profits_a_minute_ago: [Int], game: Game) {
 test "every flight, price, crumb and grain is accounted for, at every tick" (seed: Int) {
   set_time_limit(120s)
   has_cargo_orders = each(false, true)
-  var game = Game(seed), rng = random.new(seed)
+  var game = routed(paying_route, seed: seed), rng = random.new(seed)
 
-  // This route pays for the orders that follow, and only some ships are home in time.
-  expect game.obey(:set_route(0, [:salt, :soup, :bread, :sugar]))
+  // Only some ships are home in time.
   recall_tick = 4700 + rng.below(100)
   var profits: List<List<Int>> = [[0]]
   while not game.is_over() {

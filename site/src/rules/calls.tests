@@ -1,20 +1,10 @@
 // When and where a ship calls, as it's given orders in port and in flight.
 import random
-import ./game { Game, next_call }
+import ./dinners { give_at, next_call, routed }
+import ./game { Game }
 import ./menu { Dish }
 import ./orders { Order }
 import ./whims { any_change_of_cargo, any_of, any_route, any_sailing_order }
-
-fn give_at(edit game: Game, tick: Int, orders: [Order]) {
-  game.run_until(tick)
-  for order in orders { expect game.obey(order) }
-}
-
-fn routed(stops: [Dish], at: Int = 0) -> Game {
-  var game = Game(1)
-  give_at(edit game, at, [:set_route(0, stops)])
-  game
-}
 
 fn next_calls(edit game: Game, count: Int) -> List<(Int, Dish)> {
   var calls = List<(Int, Dish)>()

@@ -1,4 +1,5 @@
-import ./cargo { Load, told }
+import ./cargo { Load }
+import ./dinners { told }
 import ./menu { Dish }
 import ./point { Point }
 import ./port { Warehouse }

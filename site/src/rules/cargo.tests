@@ -1,30 +1,12 @@
 // Cargo orders in whole dinners. Ticks are tenths of a second.
 import json
 import random
-import ./game { Game, next_call, rich_game }
-import ./journal { Given, Journal }
+import ./dinners { Plan, both, dinner, give_at, next_call, routed, told }
+import ./game { Game, rich_game }
+import ./journal { Journal }
 import ./orders { Order }
 import ./trades
 import ./whims { any_change_of_cargo, any_route, any_sailing_order }
-
-pub fn told(
-  dish: Dish,
-  load: Load = :captains_choice,
-  unload: Unload = :captains_choice,
-) -> CargoOrders {
-  Map.of([dish], it => (it, StopOrders { load, unload }))
-}
-
-pub fn both(take first: CargoOrders, second: CargoOrders) -> CargoOrders {
-  for dish, orders in second { first[dish] = orders }
-  first
-}
-
-fn routed(stops: [Dish], orders: CargoOrders) -> Game {
-  var game = Game(1)
-  expect game.obey(:set_route(0, stops)) and game.obey(:set_cargo(0, orders))
-  game
-}
 
 fn aboard(game: Game) -> Text {
   hold = game.ships[0].hold
@@ -75,17 +57,16 @@ test "butter that's loaded by order is kept, at the bowl too, until the coffee" 
 }
 
 test "a change counts from the next call, with or without a reload" {
-  given = [
-    Given { tick: 0, order: :set_route(0, [:butter, :bread]) },
-    Given { tick: 0, order: :set_cargo(0, told(:butter, load: :nothing)) },
-    Given { tick: 36, order: :set_cargo(0, told(:butter, load: :up_to(30, :butter))) },
+  plan: Plan = [
+    (0, :set_route(0, [:butter, :bread])),
+    (0, :set_cargo(0, told(:butter, load: :nothing))),
+    (36, :set_cargo(0, told(:butter, load: :up_to(30, :butter)))),
   ]
   var game = routed([:butter, :bread], told(:butter, load: :nothing))
   expect call_at(edit game, 35) == (:butter, 0, "")
-  game.run_until(36)
-  expect game.obey(given[2].order)
+  give_at(edit game, 36, [plan[2].1])
   game.run_until(100)
-  saved = json.encode(Journal { seed: 1, tick: 100, orders: given })
+  saved = json.encode(dinner(plan, until: 100))
   expect json.decode<Journal>(saved).replay() == game and aboard(game) == ""
   expect next_call(edit game) == (117, :bread)
   expect call_at(edit game, 199) == (:butter, 196 - 100, "8 butter")
@@ -117,12 +98,8 @@ test "a cleared stop's orders go with it, and the other's still count" {
 }
 
 test "orders apply at a stop that a ship diverts to" {
-  var game = Game(1)
-  game.run_until(1076)
-  expect game.obey(:set_route(0, [:soup, :bread, :butter, :salt]))
-  expect game.obey(
-    :set_cargo(0, both(told(:soup, load: :nothing), told(:butter, load: :up_to(3, :butter))))
-  )
+  orders = both(told(:soup, load: :nothing), told(:butter, load: :up_to(3, :butter)))
+  var game = routed([:soup, :bread, :butter, :salt], orders, at: 1076)
   expect next_call(edit game) == (1145, :soup)
   expect next_call(edit game).1 == :butter and aboard(game) == "3 butter"
 }
@@ -141,7 +118,7 @@ test "orders survive banking, a call home and a refit, but not a new route" {
 }
 
 test "orders are for a ship's own stops but the bowl, and for a plate's own good or a warehouse" {
-  var game = routed([:butter, :sugar], Map())
+  var game = routed([:butter, :sugar])
   salt = told(:butter, load: :up_to(1, :salt))
   for orders in [told(:sugar, unload: :nothing), told(:bread, load: :nothing), told(:fish), salt] {
     expect not game.obey(:set_cargo(0, orders))

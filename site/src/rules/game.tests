@@ -1,11 +1,6 @@
 import ./cargo { CargoOrders }
+import ./dinners { next_call, routed }
 import ./ship { laden }
-
-fn sailing(route: [Dish]) -> Game {
-  var game = Game(1)
-  game.ships[0].voyage.follow(route)
-  game
-}
 
 pub fn rich_game(bowl: Size) -> Game { Game { ..Game(1), bowl } }
 
@@ -87,7 +82,7 @@ test "each course has just the ports that the menu promised" (course: Course) {
 }
 
 test "takings aren't in the bowl until the ship brings them" {
-  var game = sailing([:butter, :bread])
+  var game = routed([:butter, :bread])
   while game.ports[:bread].delivered == 0 { game.step() }
 
   // The butter cost 9 to 16 and fetched 44 to 37, and crumbs for the way back cost 7 to 14.
@@ -205,7 +200,7 @@ test "the log has each course, clearing, craving and pass, once and on time" {
 }
 
 test "a receipt says what a call made or cost, and what was banked" {
-  var game = sailing([:butter, :bread, :sugar]), receipts = List<(Int, Int)>()
+  var game = routed([:butter, :bread, :sugar]), receipts = List<(Int, Int)>()
   while receipts.size < 3 and not game.is_over() {
     game.step()
     receipt = game.ships[0].receipt else continue
@@ -226,7 +221,7 @@ test "a craving doubles a price, which then goes back" {
 }
 
 test "soup can be moved between warehouses after the tureen has gone, and sold to the roast" {
-  var game = sailing([:soup, :butter])
+  var game = routed([:soup, :butter])
   game.bowl = 9000
   expect game.obey(:build_warehouse(:butter)) and game.obey(:stockpile(:butter, :soup))
   game.run_until(1200)
@@ -253,18 +248,8 @@ test "a ship whose route is broken up keeps its cargo for the next one" (seed: u
   expect game.ships[0].hold.count(:crumbs) == 8
 }
 
-// Plays on until Peppercorn next docks, and returns when and where that was.
-pub fn next_call(edit game: Game) -> (Int, Dish) {
-  while not game.is_over() {
-    game.step()
-    if game.ships[0].receipt?.tick == game.tick { return (game.tick, game.ships[0].voyage.port) }
-  }
-
-  panic("the ship never called again")
-}
-
 test "leftover soup stays aboard at the tureen, and is sold off at the next stop" {
-  var game = sailing([:soup, :bread])
+  var game = routed([:soup, :bread])
   expect next_call(edit game) == (62, :soup) and game.ships[0].hold.count(:soup) == 8
   game.run_until(100)
   expect game.obey(:set_route(0, [:soup, :sugar]))

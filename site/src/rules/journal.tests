@@ -1,11 +1,12 @@
 import random
+import ./dinners { Plan, dinner, paying_route, routed }
 import ./game { with_warehouse }
 import ./menu { Good }
 import ./whims { any_change_of_cargo, any_of, any_order, any_warehouse }
 
 test "a saved dinner is restored exactly" (seed: Int, plan: List<(u8, Order)>) {
   var game = Game(seed), journal = Journal { seed }
-  opening: List<(u8, Order)> = [(200, :set_route(0, [:salt, :soup, :bread, :sugar]))]
+  opening: List<(u8, Order)> = [(200, :set_route(0, paying_route))]
   for (delay, order) in opening + plan {
     if game.obey(order) { journal.orders.push(Given { tick: game.tick, order }) }
     game.run_until(game.tick + delay)
@@ -21,8 +22,8 @@ test "any journal at all can be replayed" (journal: Journal) {
 
 // A save holds only orders, so a change to these figures would change players' saved dinners.
 test "a whole saved dinner plays out to these figures" {
-  plan: List<(Int, Order)> = [
-    (0, :set_route(0, [:salt, :soup, :bread, :sugar])),
+  plan: Plan = [
+    (0, :set_route(0, paying_route)),
     (700, :buy_ship),
     (700, :build_warehouse(:bread)),
     (700, :stockpile(:bread, :soup)),
@@ -39,8 +40,7 @@ test "a whole saved dinner plays out to these figures" {
     (3600, :set_route(0, [:berries, :cream, :tart])),
     (4600, :recall),
   ]
-  orders = plan.map(((tick, order)) => Given { tick, order })
-  game = Journal { seed: 1, tick: 4800, orders }.replay()
+  game = dinner(plan, until: 4800).replay()
 
   // Breadford keeps 16 soup for Roastock, and loses them, since Caraway always comes back full.
   expect (game.bowl, game.delivered(), game.lost(), game.ships.map(ship => ship.profit))
@@ -51,8 +51,7 @@ test "a whole saved dinner plays out to these figures" {
 test "dinners of random orders, with none for cargo, play out to these figures" {
   var figures = List<(Int, Int, Int)>()
   for seed in 1..=6 {
-    var game = Game(seed), rng = random.new(seed)
-    expect game.obey(:set_route(0, [:salt, :soup, :bread, :sugar]))
+    var game = routed(paying_route, seed: seed), rng = random.new(seed)
     game.run_until(600)
     while not game.is_over() {
       _ = game.obey(any_order(game, edit rng))
@@ -72,8 +71,7 @@ test "dinners of random orders, with none for cargo, play out to these figures" 
 test "dinners in which no warehouse holds what its own plate wants play out to these figures" {
   var figures = List<(Int, Int, Int)>()
   for seed in 1..=6 {
-    var game = Game(seed), rng = random.new(seed)
-    expect game.obey(:set_route(0, [:salt, :soup, :bread, :sugar]))
+    var game = routed(paying_route, seed: seed), rng = random.new(seed)
     while not game.is_over() {
       site = any_of(game.dishes().filter(it => it != :sugar), edit rng)
       unwanted = Good.all.filter(good => not site.is_buyer_of(good))

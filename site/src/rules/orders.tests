@@ -1,3 +1,4 @@
+import ./dinners { routed }
 import ./game { rich_game }
 
 test "a second ship costs 500, and a third 1,000" {
@@ -50,8 +51,7 @@ test "a plate has one warehouse at most, and the sugar bowl has none" {
 }
 
 test "a refit keeps the cargo" {
-  var game = Game(1)
-  expect game.obey(:set_route(0, [:salt, :soup, :sugar]))
+  var game = routed([:salt, :soup, :sugar])
   while game.bowl < 800 { game.step() }
   before = game.bowl
   expect game.obey(:refit(0)) and game.bowl == before - 800

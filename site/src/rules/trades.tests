@@ -1,3 +1,4 @@
+import ./dinners { next_call, routed }
 import ./game { rich_game }
 
 test "the soup course opens with seven trades" {
@@ -9,25 +10,16 @@ test "the soup course opens with seven trades" {
   ]
 }
 
-fn ticks_to_next_call(edit game: Game, dish: Dish) -> Int {
-  start = game.tick
-  loop {
-    game.step()
-    ship = game.ships[0]
-    if ship.voyage.port == dish and ship.receipt?.tick == game.tick { return game.tick - start }
-  }
-}
-
 test "the times that are quoted are the times that a ship takes" {
-  var game = Game(1)
-  expect game.obey(:set_route(0, [:sugar, :bread]))
-  _ = ticks_to_next_call(edit game, :sugar)
+  var game = routed([:sugar, :bread])
+  expect next_call(edit game) == (1, :sugar)
   quoted_lap = lap_seconds([:sugar, :bread], :skiff, game)
-  expect quoted_lap == clock.seconds_in(ticks_to_next_call(edit game, :sugar))
-  _ = ticks_to_next_call(edit game, :bread)
-  quoted_flight = seconds_from_home(game)
-  expect game.obey(:recall)
-  expect quoted_flight == clock.seconds_in(ticks_to_next_call(edit game, :sugar))
+  expect next_call(edit game).1 == :bread and next_call(edit game).1 == :sugar
+  expect quoted_lap == clock.seconds_in(game.tick - 1)
+  expect next_call(edit game).1 == :bread
+  (quoted_flight, recalled_at) = (seconds_from_home(game), game.tick)
+  expect game.obey(:recall) and next_call(edit game).1 == :sugar
+  expect quoted_flight == clock.seconds_in(game.tick - recalled_at)
 }
 
 test "the time from home is the last ship's, at its own speed" {
@@ -42,22 +34,20 @@ test "the time from home is the last ship's, at its own speed" {
 }
 
 test "the time from home counts the rest of a call, unless that's at the bowl" {
-  var game = Game(1)
-  expect game.obey(:set_route(0, [:sugar, :bread]))
-  _ = ticks_to_next_call(edit game, :sugar)
+  var game = routed([:sugar, :bread])
+  expect next_call(edit game) == (1, :sugar)
   expect seconds_from_home(game) == 0
-  _ = ticks_to_next_call(edit game, :bread)
+  expect next_call(edit game) == (49, :bread)
 
   // A call takes 13 ticks, and the flight takes 35.
   waited = each(0..=13)
   game.run_until(game.tick + waited)
   expect seconds_from_home(game) == (if waited < 8 { 5 } else { 4 })
-  expect game.obey(:recall) and ticks_to_next_call(edit game, :sugar) == 48 - waited
+  expect game.obey(:recall) and next_call(edit game) == (49 + 13 + 35, :sugar)
 }
 
 test "a ship needs no route while it has cargo to deliver, or has been called home" {
-  var game = Game(1)
-  expect game.obey(:set_route(0, [:butter, :bread]))
+  var game = routed([:butter, :bread])
   while game.ships[0].hold.total() == 0 { game.step() }
   expect game.obey(:set_route(0, [:bread, :sugar])) and first_idle_ship(game) is none
   game.run_until(300)

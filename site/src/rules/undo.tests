@@ -1,38 +1,12 @@
 // Undoing a refit. Times are in ticks, which are tenths of a second.
 import json
 import random
-import ./cargo { StopOrders }
+import ./dinners { Plan, butter_run, dinner, next_call, paying_route, played, routed, told }
 import ./game { Game, rich_game }
 import ./journal { Given, Journal }
-import ./menu { Dish }
 import ./orders { Order }
 import ./ship { Hull, without_refit_record }
 import ./whims { any_of, any_order }
-
-// Everyone's first dinner, which fails the test if an order is refused.
-fn played(plan: [(Int, Order)], until: Int) -> Game {
-  var game = Game(1)
-  for (tick, order) in plan {
-    game.run_until(tick)
-    expect game.obey(order)
-  }
-
-  game.run_until(until)
-  game
-}
-
-fn butter_run(plan: List<(Int, Order)>, until: Int) -> Game {
-  opening: List<(Int, Order)> = [(0, :set_route(0, [:butter, :bread, :sugar]))]
-  played(opening + plan, until)
-}
-
-// Plays on until Peppercorn docks.
-fn next_call(edit game: Game) -> (Dish, Int) {
-  loop {
-    game.step()
-    if game.ships[0].receipt?.tick == game.tick { return (game.ships[0].voyage.port, game.tick) }
-  }
-}
 
 fn expect_no_undo(take game: Game, ship: Int) {
   before = copy game
@@ -40,51 +14,50 @@ fn expect_no_undo(take game: Game, ship: Int) {
 }
 
 test "a refit that's undone at once leaves no trace" {
-  var game = butter_run([], 170)
+  var game = played(butter_run(until: 170))
   expect game.ships[0].voyage.is_home() and game.bowl == 840
   expect game.obey(:refit(0)) and game.bowl == 40
-  expect game.obey(:undo_refit(0)) and game == butter_run([], 170)
-  expect next_call(edit game) == (:butter, 213)
+  expect game.obey(:undo_refit(0)) and game == played(butter_run(until: 170))
+  expect next_call(edit game) == (213, :butter)
   game.run_until(1104)
   expect game.bowl == 2520
 }
 
 test "a ship that's in flight goes on from where it is, at its old speed" {
-  var game = butter_run([(310, :refit(0))], 330)
+  var game = played(butter_run([(310, :refit(0))], until: 330))
   voyage = copy game.ships[0].voyage
   expect game.bowl == 40 and voyage.motion == :flying
   expect game.obey(:undo_refit(0)) and game.bowl == 840 and game.ships[0].voyage == voyage
   expect game.ships[0].strongbox == 336 and game.ships[0].made_in_last_minute(330) == 476
-  var skiff = butter_run([], 330), brig = butter_run([(310, :refit(0))], 330)
+  var skiff = played(butter_run(until: 330))
+  var brig = played(butter_run([(310, :refit(0))], until: 330))
   expect [next_call(edit skiff), next_call(edit game), next_call(edit brig)]
-    == [(:sugar, 343), (:sugar, 344), (:sugar, 345)]
+    == [(343, :sugar), (344, :sugar), (345, :sugar)]
 }
 
 test "a call doesn't end the offer, and the ship then loads only its old hold" {
-  var game = butter_run([(310, :refit(0))], 310)
-  expect next_call(edit game) == (:sugar, 345) and game.bowl == 376
+  var game = played(butter_run([(310, :refit(0))], until: 310))
+  expect next_call(edit game) == (345, :sugar) and game.bowl == 376
   game.run_until(360)
   expect game.obey(:undo_refit(0)) and game.bowl == 1176
-  expect next_call(edit game) == (:butter, 393) and game.ships[0].hold.count(:butter) == 8
+  expect next_call(edit game) == (393, :butter) and game.ships[0].hold.count(:butter) == 8
 }
 
 test "the offer lasts for less than 20 seconds, and an undo doesn't end a call home" {
-  var game = butter_run([(170, :recall), (200, :refit(0))], 399)
+  var game = played(butter_run([(170, :recall), (200, :refit(0))], until: 399))
   expect game.obey(:undo_refit(0)) and game.bowl == 840
   game.run_until(600)
   expect game.ships[0].voyage.is_home() and game.is_fleet_recalled()
-  late = butter_run([(170, :recall), (200, :refit(0))], 400)
+  late = played(butter_run([(170, :recall), (200, :refit(0))], until: 400))
   expect late.bowl == 40 and late.refit_to_undo(0) is none
   expect_no_undo(late, 0)
 }
 
 test "another refit starts a new 20 seconds" {
-  plan: List<(Int, Order)> = [
-    (170, :recall), (200, :refit(0)), (300, :undo_refit(0)), (350, :refit(0)),
-  ]
-  var game = butter_run(plan, 549)
+  plan: Plan = [(170, :recall), (200, :refit(0)), (300, :undo_refit(0)), (350, :refit(0))]
+  var game = played(butter_run(plan, until: 549))
   expect game.bowl == 40 and game.obey(:undo_refit(0)) and game.bowl == 840
-  expect_no_undo(butter_run(plan, 550), 0)
+  expect_no_undo(played(butter_run(plan, until: 550)), 0)
 }
 
 test "only the latest refit can be undone, even if both were in the same instant" {
@@ -104,8 +77,8 @@ test "there's nothing to undo on a ship that hasn't been refitted, or isn't ther
 
 test "an undo is refused while the old hold is even a crumb too small" {
   quota = each(8, 9)
-  orders = Map.of([Dish.butter], it => (it, StopOrders { load: :up_to(quota, :butter) }))
-  var game = butter_run([(310, :refit(0)), (310, :set_cargo(0, orders))], 400)
+  orders = told(:butter, load: :up_to(quota, :butter))
+  var game = played(butter_run([(310, :refit(0)), (310, :set_cargo(0, orders))], until: 400))
   expect game.ships[0].hold.total() == quota and game.refit_to_undo(0) is not none
   if quota == 9 { expect_no_undo(game, 0) } else { expect game.obey(:undo_refit(0)) }
   expect game.ships[0].hold.total() == quota and game.ships[0].voyage.cargo_orders == orders
@@ -114,17 +87,17 @@ test "an undo is refused while the old hold is even a crumb too small" {
 test "it's allowed again once enough is unloaded, and the larger hold's takings stay" {
   var game = rich_game(1000)
   expect game.obey(:refit(0)) and game.obey(:set_route(0, [:salt, :soup]))
-  expect next_call(edit game).0 == :salt and game.ships[0].hold.total() > 8
+  expect next_call(edit game).1 == :salt and game.ships[0].hold.total() > 8
   expect_no_undo(game, 0)
-  loads_nothing = Map.of([Dish.soup], it => (it, StopOrders { load: :nothing }))
-  expect game.obey(:set_cargo(0, loads_nothing)) and next_call(edit game).0 == :soup
+  loads_nothing = told(:soup, load: :nothing)
+  expect game.obey(:set_cargo(0, loads_nothing)) and next_call(edit game).1 == :soup
   (bowl, takings) = (game.bowl, game.sugar_aloft())
   expect game.obey(:undo_refit(0)) and game.bowl == bowl + 800
   expect game.sugar_aloft() == takings and takings > 0
 }
 
 test "the coffee ends the offer" {
-  var game = butter_run([(170, :recall), (4790, :refit(0))], 4799)
+  var game = played(butter_run([(170, :recall), (4790, :refit(0))], until: 4799))
   expect Order.undo_refit(0).is_allowed_in(game)
   game.step()
   expect game.refit_to_undo(0) is none
@@ -136,11 +109,8 @@ data Bill { tick: Int, paid: Int, hull: Hull, capacity: Int }
 
 test "random refits and undos go as a player's own notes say, and survive a save" (seed: Int) {
   set_time_limit(120s)
-  var game = Game(seed), rng = random.new(seed), bills = Map<Int, Bill>()
-  var journal = Journal { seed }
-  journal.orders.push(Given { tick: 0, order: :set_route(0, [:salt, :soup, :bread, :sugar]) })
-  expect game.obey(journal.orders[0].order)
-  game.run_until(1000)
+  var journal = dinner([(0, :set_route(0, paying_route))], until: 1000, seed: seed)
+  var game = played(journal), rng = random.new(seed), bills = Map<Int, Bill>()
   while not game.is_over() {
     game.run_until(game.tick + 10 * rng.below(8))
     index = rng.below(game.ships.size)
@@ -172,8 +142,7 @@ test "random refits and undos go as a player's own notes say, and survive a save
 
 test "slips that are undone at once don't change how a random dinner plays out" (seed: Int) {
   set_time_limit(120s)
-  var steady = Game(seed), rng = random.new(seed), slips = 0
-  expect steady.obey(:set_route(0, [:salt, :soup, :bread, :sugar]))
+  var steady = routed(paying_route, seed: seed), rng = random.new(seed), slips = 0
   steady.run_until(1000)
   var clumsy = copy steady
   while not steady.is_over() {

@@ -1,30 +1,17 @@
 // What an open warehouse sells to its own plate. Ticks are tenths of a second.
 import random
-import ./cargo { CargoOrders, told }
-import ./game { Game, next_call, with_warehouse }
-import ./journal { Given, Journal }
+import ./cargo { CargoOrders }
+import ./dinners { give_at, next_call, played, soup_stockpile, told }
+import ./game { Game, with_warehouse }
 import ./menu { Dish, Good }
-import ./orders { Order }
 import ./port { Warehouse }
 import ./whims { any_cargo_orders, any_route, any_warehouse }
 
-// Everyone's first dinner at 241 s, when Breadford's 24 soup have just been opened to ships.
-pub fn with_soup_stockpile() -> Journal {
-  plan: List<(Int, Order)> = [
-    (0, :set_route(0, [:salt, :soup, :bread, :sugar])),
-    (700, :build_warehouse(:bread)),
-    (700, :stockpile(:bread, :soup)),
-    (700, :buy_ship),
-    (700, :set_route(1, [:soup, :bread])),
-    (2410, :open_warehouse(:bread)),
-  ]
-  Journal { seed: 1, tick: 2410, orders: plan.map(((tick, order)) => Given { tick, order }) }
-}
-
-fn routed(stops: [Dish], orders: CargoOrders) -> Game {
-  var game = with_soup_stockpile().replay()
+// Peppercorn is given this route just as Breadford's soup is opened to ships.
+fn sent_to_stockpile(stops: [Dish], orders: CargoOrders = Map()) -> Game {
+  var game = played(soup_stockpile())
   expect soup_in(game) == (0, 24) and game.ships[0].strongbox == 0
-  expect game.obey(:set_route(0, stops)) and game.obey(:set_cargo(0, orders))
+  give_at(edit game, 2410, [:set_route(0, stops), :set_cargo(0, orders)])
   game
 }
 
@@ -34,7 +21,7 @@ fn soup_in(game: Game) -> (Int, Int) {
 }
 
 test "a stockpile is kept for Roastock, and none of it is sold to Breadford" {
-  var game = routed([:bread, :roast], Map())
+  var game = sent_to_stockpile([:bread, :roast])
   expect next_call(edit game) == (2423, :bread)
   expect game.ships[0].strongbox == 0 and soup_in(game) == (8, 16)
   for tick in [2544, 2801, 3073] {
@@ -47,7 +34,7 @@ test "a stockpile is kept for Roastock, and none of it is sold to Breadford" {
 }
 
 test "under Unload all, the warehouse sells to Breadford, whatever Roastock pays" {
-  var game = routed([:bread, :roast], told(:bread, unload: :everything))
+  var game = sent_to_stockpile([:bread, :roast], told(:bread, unload: :everything))
   game.run_until(2423)
   expect game.ships[0].strongbox == 276 and soup_in(game) == (8, 8)
   game.run_until(2801)
@@ -63,27 +50,26 @@ test "soup is kept only if the orders let it be loaded here and unloaded there" 
     (told(:bread, unload: :nothing), 0, (8, 16)),
     (told(:roast, unload: :everything), 0, (8, 16)),
   )
-  var game = routed([:bread, :roast], orders)
+  var game = sent_to_stockpile([:bread, :roast], orders)
   game.run_until(2423)
   expect game.ships[0].strongbox == takings and soup_in(game) == soup
 }
 
 test "a warehouse sells down to the other stop's price, and sells in a tie" {
-  var game = routed([:bread, :salt], Map())
+  var game = sent_to_stockpile([:bread, :salt])
   game.run_until(2423)
   expect game.ships[0].strongbox == 38 + 37 + 36 + 35 + 34 and soup_in(game) == (8, 11)
 }
 
 test "another ship's route keeps nothing back" {
-  var game = routed([:bread, :sugar], Map())
+  var game = sent_to_stockpile([:bread, :sugar])
   expect game.obey(:set_route(1, [:roast, :bread]))
   game.run_until(2423)
   expect game.ships[0].strongbox == 276 and soup_in(game) == (0, 16)
 }
 
 test "a saved dinner keeps its stockpile for Roastock too" {
-  var saved = Journal { ..with_soup_stockpile(), tick: 3073 }
-  saved.orders.push(Given { tick: 2410, order: :set_route(0, [:bread, :roast]) })
+  saved = soup_stockpile([(2410, :set_route(0, [:bread, :roast]))], until: 3073)
   expect saved.replay().ships[0].strongbox == 3516
 }
 
