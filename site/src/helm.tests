@@ -1,9 +1,8 @@
 import test_tabs { css, in_row, wait }
 import ./playing {
-  center_of, color_at, dish, resume, resume_with_two_ships, sail, sit_down, text_of,
+  center_of, color_at, dish, resume, resume_with_skiff_and_brig, sail, sit_down, text_of,
 }
-import ./rules/journal { Given, Journal }
-import ./rules/orders { Order }
+import ./rules/dinners { dinner, longest_route, two_ships }
 
 with test_tabs
 
@@ -49,7 +48,7 @@ test "the summary doesn't promise salt that the ship never has room for" {
 }
 
 test "the summary goes by the hull and the cargo of whichever ship is selected" {
-  tab = resume_with_two_ships()
+  tab = resume_with_skiff_and_brig()
   tab.click(in_row("Caraway", "New route"))
   tab.drag(dish("Butterwick"), dish("Sugar Bowl"))
 
@@ -94,13 +93,7 @@ test "the dinner waits while a route is plotted, and a canceled one is never sai
 }
 
 test "with an empty bowl, the first mate's button banks the largest takings" {
-  orders: List<Order> = [:buy_ship, :set_route(0, [:butter, :bread]), :set_route(1, [:salt, :soup])]
-  tab = resume(Journal {
-    seed: 1,
-    tick: 300,
-    orders: orders.map(order => Given { tick: 0, order }),
-  })
-
+  tab = resume(two_ships(until: 300))
   expect text_of(tab, ".words p") == "Captains buy on its credit. Peppercorn has 576 to bank."
   tab.click("Bank them")
   expect tab.texts(css(".doing"))[0] == "Bound for Sugar Bowl" and not tab.is_visible("Bank them")
@@ -131,9 +124,9 @@ test "a finger plots a route on a phone" {
 
 test "the summary and Set sail stay on a phone's screen, up to the longest route" {
   (width, height) = each((390, 844), (375, 667), (320, 568))
-  tab = resume(Journal { seed: 1, tick: 2400 })
+  tab = resume(dinner(until: 2400))
   tab.resize(width, height)
-  for stop in [Dish.butter, :salt, :bread, :roast, :potatoes, :salad, :sugar, :berries] {
+  for stop in longest_route {
     tab.click(dish(stop.town))
     for box in [tab.bounding_box(css("#summary")), tab.bounding_box("Set sail")] {
       expect box.y >= 0.0 and box.y + box.height <= F64(height)

@@ -1,5 +1,5 @@
 import test_tabs { css, wait }
-import ./playing { dish, resume_with_two_ships, sail, sit_down, text_of }
+import ./playing { dish, resume_with_skiff_and_brig, sail, sit_down, text_of }
 
 with test_tabs
 
@@ -25,7 +25,7 @@ test "the fleet can be commanded from the keyboard alone" {
 }
 
 test "the key for banking turns only the selected ship" {
-  tab = resume_with_two_ships()
+  tab = resume_with_skiff_and_brig()
   tab.click("Caraway")
   sail(tab, "Butterwick", "Breadford")
   tab.click("Caraway")

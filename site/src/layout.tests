@@ -1,20 +1,11 @@
 // What's on the screen of a phone.
-import json
 import test_tabs { BrowserTab, css, open_blank_tab, wait }
-import ./playing { dish, resume, text_of }
-import ./rules/journal { Given, Journal }
-import ./rules/menu { Dish }
+import ./playing { dish, expect_on_screen, resume, tap_in_turn, text_of }
+import ./rules/dinners { Plan, dinner, longest_route, prosperous }
+import ./rules/journal { Journal }
+import ./rules/orders { Order }
 
 with test_tabs
-
-// A box is measured from the window's corner, so this fails if the page has had to scroll too.
-pub fn expect_on_screen(tab: BrowserTab, targets: [Text], size: (Int, Int)) {
-  for target in targets {
-    box = tab.bounding_box(target)
-    expect box.x >= 0.0 and box.x + box.width <= F64(size.0)
-    expect box.y >= 0.0 and box.y + box.height <= F64(size.1)
-  }
-}
 
 test "a phone that's held sideways shows every dish, and Set sail beside them" {
   tab = open_blank_tab()
@@ -56,12 +47,12 @@ test "sideways, the longest advice shows with the table, the time and the score"
     (3300, "Butterwick is about to be cleared"),
     (4550, "The coffee is coming"),
   )
-  orders = [
-    Given { tick: 0, order: :build_warehouse(:butter) },
-    Given { tick: 0, order: :stockpile(:butter, :soup) },
-    Given { tick: 0, order: :set_route(0, [:soup, :butter]) },
+  plan: Plan = [
+    (0, :build_warehouse(:butter)),
+    (0, :stockpile(:butter, :soup)),
+    (0, :set_route(0, [:soup, :butter])),
   ]
-  tab = resume(Journal { seed: 1, tick, orders })
+  tab = resume(dinner(plan, until: tick))
   expect text_of(tab, "#headline") == headline and tab.count(css(".helm > button")) == 2
   for size in sideways {
     tab.resize(size.0, size.1)
@@ -72,33 +63,15 @@ test "sideways, the longest advice shows with the table, the time and the score"
 test "sideways, so do the summary and Set sail, up to the longest route" {
   set_time_limit(120s)
   size = sideways[each(0..sideways.size)]
-  tab = resume(Journal { seed: 1, tick: 2400 })
+  tab = resume(dinner(until: 2400))
   tab.resize(size.0, size.1)
-  for stop in [Dish.butter, :salt, :bread, :roast, :potatoes, :salad, :sugar, :berries] {
+  for stop in longest_route {
     tab.click(dish(stop.town))
     expect_all_in_view(tab, size)
   }
 
   tab.click("Set sail")
   expect text_of(tab, ".doing") == "Bound for Butterwick"
-}
-
-fn resume_on_phone(saved: Journal, size: (Int, Int)) -> BrowserTab {
-  tab = open_blank_tab()
-  tab.add_touch_screen()
-  tab.resize(size.0, size.1)
-  tab.store(:local, "dinner", json.encode(saved))
-  tab.visit("/")
-  tab.set_frame_rate(4)
-  tab
-}
-
-// The browser may drop a tap that comes in the same instant as another.
-fn tap_in_turn(tab: BrowserTab, targets: [Str]) {
-  for target in targets {
-    tab.tap(target)
-    wait(500ms)
-  }
 }
 
 fn expect_table_clear(tab: BrowserTab, size: (Int, Int)) {
@@ -110,8 +83,8 @@ fn expect_table_clear(tab: BrowserTab, size: (Int, Int)) {
 test "however plotting starts, it brings the table into view, with the helm clear of it" {
   set_time_limit(240s)
   size = each((375, 667), (667, 375))
-  orders = [Given { tick: 0, order: :set_route(0, [:bread, :salt]) }]
-  tab = resume_on_phone(Journal { seed: 1, tick: 10, orders }, size)
+  plan: Plan = [(0, :set_route(0, [:bread, :salt]))]
+  tab = resume(dinner(plan, until: 10), phone: size)
   starts = [
     ("Fleet", "New route"),
     ("Fleet", "Cargo orders"),
@@ -132,8 +105,8 @@ test "however plotting starts, it brings the table into view, with the helm clea
 test "a finger can give orders on the longest route, and the helm never covers the table" {
   set_time_limit(240s)
   size = each((375, 667), (667, 375))
-  tab = resume_on_phone(Journal { seed: 1, tick: 2400 }, size)
-  for stop in [Dish.butter, :salt, :bread, :roast, :potatoes, :salad, :sugar, :berries] {
+  tab = resume(dinner(until: 2400), phone: size)
+  for stop in longest_route {
     tab.tap(dish(stop.town))
     expect_table_clear(tab, size)
   }
@@ -150,7 +123,7 @@ test "a finger can give orders on the longest route, and the helm never covers t
 }
 
 test "the tap that starts a route presses nothing in the helm that slides under it" {
-  tab = resume_on_phone(Journal { seed: 1, tick: 10 }, (375, 667))
+  tab = resume(dinner(until: 10), phone: (375, 667))
   tab.tap(dish("Saltcombe"))
   wait(500ms)
   expect text_of(tab, ".stop") == "Saltcombe" and tab.count(css("#stop-orders, .helm :focus")) == 0
@@ -158,18 +131,14 @@ test "the tap that starts a route presses nothing in the helm that slides under 
 
 // Peppercorn is in flight with takings to bank, and the bowl held 4,880 before these refits.
 fn with_refits(count: Int) -> Journal {
-  orders = [
-    Given { tick: 0, order: :set_route(0, [:salt, :soup, :bread, :sugar]) },
-    Given { tick: 1200, order: :set_route(0, [:lemons, :fish, :salad, :sugar]) },
-  ]
-  refits = List.filled(count, Given { tick: 2150, order: :refit(0) })
-  Journal { seed: 1, tick: 2150, orders: orders + refits }
+  refit = (2150, Order.refit(0))
+  prosperous(List.filled(count, refit), until: 2150)
 }
 
 test "Undo refit fits the card on a phone, and a finger can press it" {
   set_time_limit(120s)
   size = each((320, 568), (375, 667), (667, 375))
-  tab = resume_on_phone(with_refits(1), size)
+  tab = resume(with_refits(1), phone: size)
   tap_in_turn(tab, ["Refit · 2,000"])
   (card, undo) = (tab.bounding_box(css(".ship")), tab.bounding_box("Undo refit · +2,000"))
   expect card.x < undo.x and undo.x + undo.width < card.x + card.width
@@ -186,7 +155,7 @@ test "a double click on Undo refit presses nothing that slides under it" {
   set_time_limit(120s)
   (refits, price) = each((1, "800"), (2, "2,000"))
   x = each(10.0, 115.0)
-  tab = resume_on_phone(with_refits(refits), (375, 667))
+  tab = resume(with_refits(refits), phone: (375, 667))
   doing = text_of(tab, ".doing")
   expect not tab.is_disabled("Bank")
   tab.scroll_by(css("html"), 0.0, 2000.0)

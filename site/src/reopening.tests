@@ -1,21 +1,13 @@
 // A ship's cargo orders on its card, and changing them under way.
 import test_tabs { BrowserTab, css, in_row, wait }
 import ./playing { dish, resume, sit_down, text_of }
-import ./rules/dinners { both, told }
-import ./rules/journal { Given, Journal }
-import ./rules/orders { Order }
+import ./rules/dinners { Plan, both, dinner, told, two_ships }
 
 with test_tabs
 
-fn resume_after(orders: [Order], tick: Int) -> BrowserTab {
-  resume(Journal { seed: 1, tick, orders: orders.map(order => Given { tick: 0, order }) })
-}
-
 fn resume_loading_nothing(tick: Int) -> BrowserTab {
-  resume_after(
-    [:set_route(0, [:butter, :bread]), :set_cargo(0, told(:butter, load: :nothing))],
-    tick,
-  )
+  orders = told(:butter, load: :nothing)
+  resume(dinner([(0, :set_route(0, [:butter, :bread])), (0, :set_cargo(0, orders))], until: tick))
 }
 
 test "a change in port is free and makes no fresh call, and it outlasts a reload" {
@@ -60,10 +52,7 @@ test "the dinner waits while orders are open, the route is fixed, and Cancel cha
 }
 
 test "open orders stay with their own ship, and don't end its call home" {
-  tab = resume_after(
-    [:buy_ship, :set_route(0, [:butter, :bread]), :set_route(1, [:salt, :soup]), :recall],
-    50,
-  )
+  tab = resume(two_ships([(0, :recall)], until: 50))
   tab.click(in_row("Caraway", "Cargo orders"))
   tab.type("Unload", "Unload nothing")
   tab.click("Peppercorn")
@@ -84,7 +73,8 @@ test "a new route starts with no orders, even from orders that are open" {
 
 test "a cleared stop's orders leave the card, and the last stop's can still be changed" {
   orders = both(told(:bread, load: :up_to(2, :crumbs)), told(:soup, load: :up_to(3, :soup)))
-  tab = resume_after([:set_route(0, [:soup, :bread]), :set_cargo(0, orders)], 1149)
+  plan: Plan = [(0, :set_route(0, [:soup, :bread])), (0, :set_cargo(0, orders))]
+  tab = resume(dinner(plan, until: 1149))
   expect text_of(tab, ".cargo-orders")
     == "Soupthampton: Load up to 3 soup | Breadford: Load up to 2 crumbs"
   tab.click("Carry on")

@@ -1,6 +1,7 @@
 import json
 import test_tabs { BrowserTab, becomes_true, open_blank_tab, open_tab, wait }
 import ./playing { resume, sail, sit_down, text_of }
+import ./rules/dinners { dinner, two_ships }
 
 with test_tabs
 
@@ -24,11 +25,11 @@ test "an order that's given while the dinner is paused is saved" {
 }
 
 test "replaying a dinner saves a fresh one with the same seed, and keeps the score" {
-  tab = resume(Journal { seed: 3, tick: 4795 })
+  tab = resume(dinner(until: 4795, seed: 3))
   tab.click("Carry on")
   wait(1s)
   tab.click("Replay this dinner")
-  expect saved_in(tab) == Journal { seed: 3 }
+  expect saved_in(tab) == dinner(seed: 3)
   expect tab.stored(:local, "best score") == "700"
 }
 
@@ -48,7 +49,7 @@ test "the dinner goes on if the browser has no room to save it" {
 }
 
 test "a worse dinner leaves the best score alone" {
-  tab = resume(Journal { seed: 3, tick: 4795 })
+  tab = resume(dinner(until: 4795, seed: 3))
   tab.store(:local, "best score", "5000")
   tab.click("Carry on")
   wait(1s)
@@ -72,7 +73,7 @@ test "two tabs take turns at one dinner, and neither's orders are lost" {
 }
 
 test "a save that's erased, damaged or can't be replaced doesn't set the dinner back" {
-  tab = resume(Journal { seed: 1, tick: 100 })
+  tab = resume(dinner(until: 100))
   match each(0..3) {
     0 => tab.store(:local, "dinner", none)
     1 => tab.store(:local, "dinner", "soup stain")
@@ -87,13 +88,7 @@ test "a save that's erased, damaged or can't be replaced doesn't set the dinner 
 }
 
 test "a new course selects a ship that it has left idle" {
-  orders: List<Order> = [:buy_ship, :set_route(0, [:butter, :bread]), :set_route(1, [:salt, :soup])]
-  tab = resume(Journal {
-    seed: 1,
-    tick: 1195,
-    orders: orders.map(order => Given { tick: 0, order }),
-  })
-
+  tab = resume(two_ships(until: 1195))
   tab.click("Carry on")
   wait(2s)
   expect text_of(tab, ".now, .selected .name") == "Fish 2:00 | Caraway"
@@ -102,7 +97,7 @@ test "a new course selects a ship that it has left idle" {
 }
 
 test "a tab that was left open doesn't wipe out what was played in another" {
-  left_open = resume(Journal { seed: 1, tick: 100 })
+  left_open = resume(dinner(until: 100))
   other = open_tab("/")
   other.set_frame_rate(4)
   other.click("Buy a ship · 500")
@@ -119,9 +114,9 @@ test "a tab that was left open doesn't wipe out what was played in another" {
 test "whatever a tab was doing or does next, it only adds to what another has saved" {
   is_heard = each(true, false)
   (before, after) = each(("n", "b"), ("r", "p"), ("p", "b"))
-  tab = resume(Journal { seed: 1, tick: 100 })
+  tab = resume(dinner(until: 100))
   tab.press(before)
-  theirs = Journal { seed: 2, tick: 300, orders: [Given { tick: 200, order: :buy_ship }] }
+  theirs = dinner([(200, :buy_ship)], until: 300, seed: 2)
   tab.store(:local, "dinner", json.encode(theirs), is_heard: is_heard)
   for _ in 0..2 {
     for key in ["escape", after] { tab.press(key) }

@@ -1,26 +1,20 @@
 // What's on the screen in a desktop's window, from 900×560 up.
 import random
 import test_tabs { BoundingBox, BrowserTab, css }
-import ./layout { expect_on_screen }
-import ./playing { dish, pick, resume, text_of }
+import ./playing { dish, expect_on_screen, pick, resume, text_of }
 import ./rules/cargo { StopOrders }
-import ./rules/journal { Given, Journal }
-import ./rules/menu { Dish }
-import ./rules/orders { Order }
+import ./rules/dinners { Plan, dinner, longest_route }
 
 with test_tabs
 
-const eight_towns: List<Text> = [
-  "Butterwick", "Saltcombe", "Breadford", "Roastock", "Spudleigh", "Saladbury", "Sugar Bowl",
-  "Canterberry",
-]
+const eight_towns: List<Text> = longest_route.map(stop => Text(stop.town))
 
 fn table_in(tab: BrowserTab) -> BoundingBox { tab.bounding_box(css("#table")) }
 fn is_upright(table: BoundingBox) -> Bool { table.height > table.width }
 
 test "the table stays upright through four picks, a stop's orders and Cancel" {
   set_time_limit(120s)
-  tab = resume(Journal { seed: 1, tick: 1 })
+  tab = resume(dinner(until: 1))
   tab.resize(960, each(800, 950))
   expect is_upright(table_in(tab))
   picks = ["Saltcombe", "Soupthampton", "Breadford", "Butterwick"].map(town => dish(town))
@@ -32,7 +26,7 @@ test "the table stays upright through four picks, a stop's orders and Cancel" {
 
 test "in the smallest window, eight stops leave room for the table, and each can be given orders" {
   set_time_limit(120s)
-  tab = resume(Journal { seed: 1, tick: 2400 })
+  tab = resume(dinner(until: 2400))
   tab.resize(900, 560)
   before = table_in(tab)
   pick(tab, eight_towns)
@@ -84,7 +78,7 @@ fn expect_room_to_plot(tab: BrowserTab, sizes: [(Int, Int)], before: [BoundingBo
 
 test "in any window, plotting keeps the table's lie, two thirds of its width and all in view" {
   set_time_limit(240s)
-  tab = resume(Journal { seed: 1, tick: 2410 })
+  tab = resume(dinner(until: 2410))
   sizes = window_sizes()
   before = tables_at(tab, sizes)
   for towns in [eight_towns[..1], eight_towns[1..4], eight_towns[4..]] {
@@ -99,18 +93,17 @@ test "in any window, plotting keeps the table's lie, two thirds of its width and
 
 test "so does changing the longest cargo orders" {
   set_time_limit(240s)
-  route: List<Dish> = [:butter, :salt, :bread, :roast, :potatoes, :salad, :berries, :sugar]
-  told = Map.of(route[..7], stop => {
+  route = longest_route.filter(stop => stop != :sugar) + [:sugar]
+  orders = Map.of(route[..7], stop => {
     (stop, StopOrders { load: :up_to(30, stop.makes else :soup), unload: :everything })
   })
 
-  orders: List<Order> = [:build_warehouse(:butter), :set_route(0, route), :set_cargo(0, told)]
-  tab = resume(Journal {
-    seed: 1,
-    tick: 2410,
-    orders: orders.map(order => Given { tick: 2410, order }),
-  })
-
+  plan: Plan = [
+    (2410, :build_warehouse(:butter)),
+    (2410, :set_route(0, route)),
+    (2410, :set_cargo(0, orders)),
+  ]
+  tab = resume(dinner(plan, until: 2410))
   sizes = window_sizes()
   before = tables_at(tab, sizes)
   tab.click("Cargo orders")
@@ -120,15 +113,10 @@ test "so does changing the longest cargo orders" {
 test "nor does the first mate turn the table by having more to say" {
   set_time_limit(240s)
   sizes = List.filled_by(16, i => (900, 660 + 8 * i))
-  quiet = resume(Journal {
-    seed: 1,
-    tick: 0,
-    orders: [Given { tick: 0, order: :set_route(0, [:butter, :bread]) }],
-  })
-
+  quiet = resume(dinner([(0, :set_route(0, [:butter, :bread]))]))
   lies = tables_at(quiet, sizes).map(is_upright)
   expect lies.has(true) and lies.has(false)
   quiet.close()
-  wordy = resume(Journal { seed: 1, tick: 4550 })
+  wordy = resume(dinner(until: 4550))
   expect tables_at(wordy, sizes).map(is_upright) == lies
 }

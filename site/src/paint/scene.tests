@@ -1,12 +1,13 @@
 import test_tabs { TestColor, css, wait }
 import ../playing { center_of, color_at, resume }
-import ../rules/journal { Given, Journal }
+import ../rules/dinners { Plan, dinner }
+import ../rules/journal { Journal }
 
 with test_tabs
 
 // A row of pixels at Soupthampton, this far below its middle in the table's units.
-fn row_under_soup(dinner: Journal, drop: F64) -> List<TestColor> {
-  tab = resume(dinner)
+fn row_under_soup(saved: Journal, drop: F64) -> List<TestColor> {
+  tab = resume(saved)
   wait(250ms)
   (x, y) = center_of(tab, "Soupthampton")
   scale = tab.bounding_box(css("#table")).width / 1200.0
@@ -17,7 +18,7 @@ fn row_under_soup(dinner: Journal, drop: F64) -> List<TestColor> {
 
 test "a ship passes under a price card and a tag, which look just as they would without it" {
   (tick, drop) = each((996, 54.0), (990, 100.0))
-  orders = [Given { tick: 900, order: :set_route(0, [:salt, :soup]) }]
-  expect row_under_soup(Journal { seed: 1, tick, orders }, drop)
-    == row_under_soup(Journal { seed: 1, tick }, drop)
+  plan: Plan = [(900, :set_route(0, [:salt, :soup]))]
+  expect row_under_soup(dinner(plan, until: tick), drop)
+    == row_under_soup(dinner(until: tick), drop)
 }

@@ -64,6 +64,11 @@ pub fn both(take first: CargoOrders, second: CargoOrders) -> CargoOrders {
 // In any dinner, this earns enough in the first minute or so to pay for further orders.
 pub const paying_route: List<Dish> = [:salt, :soup, :bread, :sugar]
 
+// Every dish of the roast course, which is as many as are ever on the table.
+pub const longest_route: List<Dish> = [
+  :butter, :salt, :bread, :roast, :potatoes, :salad, :sugar, :berries,
+]
+
 // Each of these dinners has an opening of its own, and then follows the plan.
 
 // Peppercorn hauls butter to Breadford, and banks on every lap.
@@ -78,6 +83,15 @@ pub fn two_ships(plan: Plan = [], until: Int = 0) -> Journal {
     (0, :buy_ship),
     (0, :set_route(0, [:butter, :bread])),
     (0, :set_route(1, [:salt, :soup])),
+  ]
+  dinner(opening + plan, until: until)
+}
+
+// Peppercorn changes its route for the fish. The bowl holds 4,880 at 215 s, and 5,960 at 230 s.
+pub fn prosperous(plan: Plan = [], until: Int = 0) -> Journal {
+  opening: Plan = [
+    (0, :set_route(0, paying_route)),
+    (1200, :set_route(0, [:lemons, :fish, :salad, :sugar])),
   ]
   dinner(opening + plan, until: until)
 }

@@ -1,7 +1,6 @@
 import test_tabs { BrowserTab, becomes_true, in_row, wait }
 import ../playing { dish, resume, sail, sit_down, text_of }
-import ../rules/journal { Given, Journal }
-import ../rules/orders { Order }
+import ../rules/dinners { Plan, dinner, paying_route, prosperous }
 
 with test_tabs
 
@@ -41,11 +40,8 @@ test "banked takings pay for a refit, and the ship then carries on" {
 }
 
 test "a card's buttons are for its own ship, whichever is selected" {
-  orders = [
-    Given { tick: 0, order: :set_route(0, [:salt, :soup, :bread, :sugar]) },
-    Given { tick: 1100, order: :buy_ship },
-  ]
-  tab = resume(Journal { seed: 1, tick: 1100, orders })
+  plan: Plan = [(0, :set_route(0, paying_route)), (1100, :buy_ship)]
+  tab = resume(dinner(plan, until: 1100))
   tab.click("Caraway")
   expect text_of(tab, ".doing") == "At Saltcombe | Needs a route"
   tab.click(in_row("Peppercorn", "Bank"))
@@ -55,8 +51,8 @@ test "a card's buttons are for its own ship, whichever is selected" {
 }
 
 test "an order that's given in port shows on the card at once" {
-  orders = [Given { tick: 0, order: :set_route(0, [:butter, :bread]) }]
-  tab = resume(Journal { seed: 1, tick: 117, orders })
+  plan: Plan = [(0, :set_route(0, [:butter, :bread]))]
+  tab = resume(dinner(plan, until: 117))
   expect text_of(tab, ".doing") == "At Breadford" and not tab.is_disabled("Bank")
   tab.click("Bank")
   expect text_of(tab, ".doing") == "Bound for Sugar Bowl" and tab.is_disabled("Bank")
@@ -80,13 +76,7 @@ test "a recalled fleet stays home until its routes are resumed" {
 }
 
 // The bowl has 5,960, which is enough to buy anything twice.
-fn resume_rich() -> BrowserTab {
-  orders = [
-    Given { tick: 0, order: :set_route(0, [:salt, :soup, :bread, :sugar]) },
-    Given { tick: 1200, order: :set_route(0, [:lemons, :fish, :salad, :sugar]) },
-  ]
-  resume(Journal { seed: 1, tick: 2300, orders })
-}
+fn resume_rich() -> BrowserTab { resume(prosperous(until: 2300)) }
 
 test "a double click refits a ship once, and another click refits it again" {
   tab = resume_rich()
@@ -122,7 +112,6 @@ test "a button that's dimmed does nothing, though it takes the focus" {
 
 test "a card says what its own ship made or spent, less than a minute ago" {
   (tick, words) = each((34, "Made 0"), (35, "Spent 100"), (634, "Made 908"), (635, "Made 1,008"))
-  orders: List<Order> = [:set_route(0, [:butter, :bread]), :buy_ship]
-  tab = resume(Journal { seed: 1, tick, orders: orders.map(order => Given { tick: 0, order }) })
+  tab = resume(dinner([(0, :set_route(0, [:butter, :bread])), (0, :buy_ship)], until: tick))
   expect text_of(tab, ".earnings") == "{words} in the last minute | Made 0 in the last minute"
 }

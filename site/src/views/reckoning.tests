@@ -1,6 +1,7 @@
 import test_tabs { becomes_true, wait }
 import ../playing { carry_on_until, dish, resume, sail, sit_down, text_of }
-import ../rules/journal { Given, Journal }
+import ../rules/dinners { Plan, dinner }
+import ../rules/journal { Journal }
 
 with test_tabs
 
@@ -34,7 +35,7 @@ test "a whole dinner stops at each course, and scores only what reached the bowl
 
 // The ship has traded all through the dessert without banking.
 fn unbanked_at(tick: Int) -> Journal {
-  Journal { seed: 1, tick, orders: [Given { tick: 3600, order: :set_route(0, [:cream, :tart]) }] }
+  dinner([(3600, :set_route(0, [:cream, :tart]))], until: tick)
 }
 
 test "takings count if the ships are brought in at the last call" {
@@ -58,13 +59,13 @@ test "takings that are brought in too late are listed, and don't count" {
 }
 
 test "cargo that was lost with a warehouse is listed, and doesn't count" {
-  orders = [
-    Given { tick: 0, order: :build_warehouse(:soup) },
-    Given { tick: 0, order: :stockpile(:soup, :soup) },
-    Given { tick: 0, order: :set_route(0, [:soup, :sugar]) },
-    Given { tick: 100, order: :recall },
+  plan: Plan = [
+    (0, :build_warehouse(:soup)),
+    (0, :stockpile(:soup, :soup)),
+    (0, :set_route(0, [:soup, :sugar])),
+    (100, :recall),
   ]
-  tab = resume(Journal { seed: 1, tick: 4800, orders })
+  tab = resume(dinner(plan, until: 4800))
 
   // The warehouse cost 400, and its one load of soup cost 10 to 17 a crumb.
   expect text_of(tab, "#score") == "192 grains in the Sugar Bowl"

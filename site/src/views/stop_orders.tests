@@ -1,6 +1,6 @@
 import test_tabs { css, in_row, wait }
 import ../playing { dish, load_up_to, pick, resume, sit_down, text_of }
-import ../rules/journal { Journal }
+import ../rules/dinners { dinner }
 
 with test_tabs
 
@@ -52,7 +52,7 @@ test "orders go when their stop is removed, and a new route starts with none" {
 }
 
 test "the bowl takes no orders, and a plate offers its own good, or any once it has a warehouse" {
-  tab = resume(Journal { seed: 1, tick: 3600 })
+  tab = resume(dinner(until: 3600))
   pick(tab, ["Sugar Bowl", "Tartmouth", "Creamona"])
   expect not tab.is_visible("Orders at Sugar Bowl")
   load_up_to(tab, "Creamona", 30)

@@ -1,6 +1,6 @@
 import test_tabs { becomes_true, css }
-import ../playing { resume, resume_with_two_ships, sit_down, text_of }
-import ../rules/journal { Given, Journal }
+import ../playing { resume, resume_with_skiff_and_brig, sit_down, text_of }
+import ../rules/dinners { butter_run }
 
 with test_tabs
 
@@ -22,7 +22,7 @@ test "a haul can be plotted from the list, and its gain sinks once it's been mad
 test "laps are timed for the selected ship" {
   // The two are 270 apart, which is 36 ticks for a skiff and 39 for a brig.
   (ship, lap) = each(("Peppercorn", "10 s"), ("Caraway", "11 s"))
-  tab = resume_with_two_ships()
+  tab = resume_with_skiff_and_brig()
   tab.click(ship)
   tab.click("Trades")
   row = text_of(tab, "tbody tr:nth-child(3)")
@@ -31,8 +31,7 @@ test "laps are timed for the selected ship" {
 
 test "while a dish is being passed, a haul's lap and its summary both go by where it will land" {
   (tick, lap, earnings) = each((2199, "10 s", "2,060"), (2212, "17 s", "1,190"))
-  orders = [Given { tick: 0, order: :set_route(0, [:butter, :bread, :sugar]) }]
-  tab = resume(Journal { seed: 1, tick, orders })
+  tab = resume(butter_run(until: tick))
   tab.click("Trades")
   expect tab.texts(css("tbody tr"))
     .any(row => row.starts_with("butter to Breadford") and row.ends_with(lap))
