@@ -2,17 +2,6 @@ import test_tabs { css, open_tab, wait }
 
 with test_tabs
 
-test "the table is laid, and turns to fit a phone" {
-  tab = open_tab("/")
-  tab.click("Take command")
-  tab.resize(390, 800)
-  wait(100ms)
-  box = tab.bounding_box(css("#cloth"))
-  expect box.height > box.width and box.width > 340.0
-  expect tab.color_at(css("#cloth"), box.width / 2.0, box.height * 0.7).r > 220
-  expect not tab.overflows_horizontally(css("html"))
-}
-
 test "the clock runs at the chosen pace, and not while it's paused or the tab is hidden" {
   tab = open_tab("/")
   tab.click("Take command")

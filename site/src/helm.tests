@@ -2,7 +2,7 @@ import test_tabs { css, in_row, wait }
 import ./playing {
   center_of, color_at, dish, resume, resume_with_skiff_and_brig, sail, sit_down, text_of,
 }
-import ./rules/dinners { dinner, longest_route, two_ships }
+import ./rules/dinners { two_ships }
 
 with test_tabs
 
@@ -110,36 +110,6 @@ test "a drag that's interrupted, or that ends on bare cloth, plots nothing" {
   tab.point_at(css(".board"), 30.0, 280.0)
   tab.pointer_up()
   expect not tab.is_visible("Set sail")
-}
-
-test "a finger plots a route on a phone" {
-  tab = sit_down()
-  tab.resize(390, 844)
-  (from, to) = (center_of(tab, "Saltcombe"), center_of(tab, "Soupthampton"))
-  tab.finger_down(css(".board"), from.0, from.1)
-  tab.finger_move(css(".board"), to.0, to.1)
-  tab.finger_up()
-  expect text_of(tab, ".stop") == "Saltcombe | Soupthampton" and tab.is_visible("Set sail")
-}
-
-test "the summary and Set sail stay on a phone's screen, up to the longest route" {
-  (width, height) = each((390, 844), (375, 667), (320, 568))
-  tab = resume(dinner(until: 2400))
-  tab.resize(width, height)
-  for stop in longest_route {
-    tab.click(dish(stop.town))
-    for box in [tab.bounding_box(css("#summary")), tab.bounding_box("Set sail")] {
-      expect box.y >= 0.0 and box.y + box.height <= F64(height)
-    }
-  }
-
-  expect not tab.overflows_horizontally(css("html"))
-  expect text_of(tab, "#summary")
-    == "Hauls butter to Spudleigh, gravy to Spudleigh and mash to Roastock. "
-      + "Leaves crumbs, salt, cress and berries behind. A lap takes 64 s, and banks the takings. "
-      + "Earns about 860 a minute."
-  tab.click("Set sail")
-  expect text_of(tab, ".doing") == "Bound for Butterwick"
 }
 
 test "a route is stitched between its own stops, in its ship's color" {

@@ -1,9 +1,9 @@
 // What's on the screen in a desktop's window, from 900×560 up.
 import random
 import test_tabs { BoundingBox, BrowserTab, css }
-import ./playing { dish, expect_on_screen, pick, resume, text_of }
-import ./rules/cargo { StopOrders }
-import ./rules/dinners { Plan, dinner, longest_route }
+import ../playing { dish, expect_on_screen, pick, resume, text_of }
+import ../rules/cargo { StopOrders }
+import ../rules/dinners { Plan, dinner, longest_route }
 
 with test_tabs
 
@@ -12,7 +12,7 @@ const eight_towns: List<Text> = longest_route.map(stop => Text(stop.town))
 fn table_in(tab: BrowserTab) -> BoundingBox { tab.bounding_box(css("#table")) }
 fn is_upright(table: BoundingBox) -> Bool { table.height > table.width }
 
-test "the table stays upright through four picks, a stop's orders and Cancel" {
+test "in a tall window, the table stays upright through four picks, a stop's orders and Cancel" {
   set_time_limit(120s)
   tab = resume(dinner(until: 1))
   tab.resize(960, each(800, 950))
@@ -91,7 +91,7 @@ test "in any window, plotting keeps the table's lie, two thirds of its width and
   expect_room_to_plot(tab, sizes, before)
 }
 
-test "so does changing the longest cargo orders" {
+test "in any window, opening the longest cargo orders neither turns nor squeezes the table" {
   set_time_limit(240s)
   route = longest_route.filter(stop => stop != :sugar) + [:sugar]
   orders = Map.of(route[..7], stop => {
@@ -110,7 +110,7 @@ test "so does changing the longest cargo orders" {
   expect_room_to_plot(tab, sizes, before)
 }
 
-test "nor does the first mate turn the table by having more to say" {
+test "in a nearly square window, the first mate doesn't turn the table by having more to say" {
   set_time_limit(240s)
   sizes = List.filled_by(16, i => (900, 660 + 8 * i))
   quiet = resume(dinner([(0, :set_route(0, [:butter, :bread]))]))

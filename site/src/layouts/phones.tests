@@ -1,11 +1,52 @@
-// What's on the screen of a phone.
-import test_tabs { BrowserTab, css, open_blank_tab, wait }
-import ./playing { dish, expect_on_screen, resume, tap_in_turn, text_of }
-import ./rules/dinners { Plan, dinner, longest_route, prosperous }
-import ./rules/journal { Journal }
-import ./rules/orders { Order }
+// What's on the screen of a phone, whether it's upright or held sideways.
+import test_tabs { BrowserTab, css, open_blank_tab, open_tab, wait }
+import ../playing { center_of, dish, expect_on_screen, resume, sit_down, tap_in_turn, text_of }
+import ../rules/dinners { Plan, dinner, longest_route, prosperous }
+import ../rules/journal { Journal }
+import ../rules/orders { Order }
 
 with test_tabs
+
+test "the table turns to fit an upright phone" {
+  tab = open_tab("/")
+  tab.click("Take command")
+  tab.resize(390, 800)
+  wait(100ms)
+  box = tab.bounding_box(css("#cloth"))
+  expect box.height > box.width and box.width > 340.0
+  expect tab.color_at(css("#cloth"), box.width / 2.0, box.height * 0.7).r > 220
+  expect not tab.overflows_horizontally(css("html"))
+}
+
+test "a finger plots a route on a phone" {
+  tab = sit_down()
+  tab.resize(390, 844)
+  (from, to) = (center_of(tab, "Saltcombe"), center_of(tab, "Soupthampton"))
+  tab.finger_down(css(".board"), from.0, from.1)
+  tab.finger_move(css(".board"), to.0, to.1)
+  tab.finger_up()
+  expect text_of(tab, ".stop") == "Saltcombe | Soupthampton" and tab.is_visible("Set sail")
+}
+
+test "on an upright phone, the summary and Set sail stay on the screen, up to the longest route" {
+  (width, height) = each((390, 844), (375, 667), (320, 568))
+  tab = resume(dinner(until: 2400))
+  tab.resize(width, height)
+  for stop in longest_route {
+    tab.click(dish(stop.town))
+    for box in [tab.bounding_box(css("#summary")), tab.bounding_box("Set sail")] {
+      expect box.y >= 0.0 and box.y + box.height <= F64(height)
+    }
+  }
+
+  expect not tab.overflows_horizontally(css("html"))
+  expect text_of(tab, "#summary")
+    == "Hauls butter to Spudleigh, gravy to Spudleigh and mash to Roastock. "
+      + "Leaves crumbs, salt, cress and berries behind. A lap takes 64 s, and banks the takings. "
+      + "Earns about 860 a minute."
+  tab.click("Set sail")
+  expect text_of(tab, ".doing") == "Bound for Butterwick"
+}
 
 test "a phone that's held sideways shows every dish, and Set sail beside them" {
   tab = open_blank_tab()
@@ -40,7 +81,7 @@ fn expect_all_in_view(tab: BrowserTab, size: (Int, Int)) {
   }
 }
 
-test "sideways, the longest advice shows with the table, the time and the score" {
+test "a sideways phone shows the longest advice with the table, the time and the score" {
   set_time_limit(120s)
   (tick, headline) = each(
     (2401, "Roastock is begging for soup"),
@@ -60,7 +101,7 @@ test "sideways, the longest advice shows with the table, the time and the score"
   }
 }
 
-test "sideways, so do the summary and Set sail, up to the longest route" {
+test "a sideways phone shows the summary and Set sail with the table, up to the longest route" {
   set_time_limit(120s)
   size = sideways[each(0..sideways.size)]
   tab = resume(dinner(until: 2400))
@@ -80,7 +121,7 @@ fn expect_table_clear(tab: BrowserTab, size: (Int, Int)) {
   expect not tab.overflows_horizontally(css("html, .stops"))
 }
 
-test "however plotting starts, it brings the table into view, with the helm clear of it" {
+test "however plotting starts on a phone, it brings the table into view, with the helm clear of it" {
   set_time_limit(240s)
   size = each((375, 667), (667, 375))
   plan: Plan = [(0, :set_route(0, [:bread, :salt]))]
