@@ -1,5 +1,7 @@
 import random
-import ./rules/dinners { both, give_at, next_call, played, routed, told, two_ships }
+import ./rules/dinners {
+  both, give_at, next_call, played, routed, told, two_banking_ships, two_ships,
+}
 import ./rules/game { rich_game, with_empty_bowl, with_warehouse }
 import ./rules/port { Warehouse }
 import ./rules/ship { laden, with_takings }
@@ -26,6 +28,27 @@ test "the advice follows a dinner from the first route to the coffee" {
   expect advice_at(edit game, 1201).headline == "Peppercorn needs a route"
   expect advice_at(edit game, 4550).remedy == :give("Bring them in", :recall)
   expect game.obey(:recall) and for_game(game).remedy is none
+}
+
+test "in quiet times the first mate has a proverb, until a diner has a craving" {
+  var game = played(two_banking_ships())
+  expect advice_at(edit game, 10) == Advice {
+    headline: "Year 1 of the dinner, and you are 19",
+    detail: "A route that calls at the Sugar Bowl banks its takings on every lap.",
+  }
+
+  expect advice_at(edit game, 480) == Advice {
+    headline: "Little Pip wants soup with the salt",
+    detail: "Saltcombe will pay up to double for it, for another 35 s.",
+  }
+}
+
+test "takings that would buy a ship are asked for in port, though the bowl is the next stop" {
+  var game = played(two_banking_ships(until: 479))
+  expect game.bowl == 832 and game.ships[0].strongbox == 336 and game.ships[0].voyage.is_at(:bread)
+  expect for_game(game).headline == "Peppercorn's takings would buy another ship"
+  expect for_game(game).remedy == :give("Bank them", :bank(0))
+  expect next_call(edit game).1 == :sugar
 }
 
 test "takings that would buy a ship aren't asked for twice, while their ship is still in port" {

@@ -1,8 +1,9 @@
 import test_tabs { css, in_row, wait }
 import ./playing {
-  center_of, color_at, dish, resume, resume_with_skiff_and_brig, sail, sit_down, text_of,
+  center_of, color_at, dish, load_up_to, pick, resume, resume_with_skiff_and_brig, sail, sit_down,
+  text_of,
 }
-import ./rules/dinners { two_ships }
+import ./rules/dinners { two_banking_ships, two_ships }
 
 with test_tabs
 
@@ -62,6 +63,22 @@ test "the summary goes by the hull and the cargo of whichever ship is selected" 
     == "Hauls crumbs to Butterwick. A lap takes 10 s, and banks the takings. " + "Earns nothing."
   tab.click("Set sail")
   expect tab.texts(css(".route"))[0] == "Butterwick → Sugar Bowl"
+}
+
+test "a new route and its cargo orders go to whichever ship is selected when it sets sail" {
+  tab = resume(two_banking_ships(until: 10))
+  caraway = text_of(tab, ".ship:nth-child(2)")
+  tab.click(in_row("Caraway", "New route"))
+  pick(tab, ["Breadford", "Butterwick"])
+  load_up_to(tab, "Breadford", 3)
+  tab.click("Peppercorn")
+  expect tab.is_visible("Route for Peppercorn")
+  expect text_of(tab, "#stop-orders strong") == "Breadford" and tab.value("How many") == "3"
+  expect text_of(tab, "#summary").ends_with("Earns about 1,030 a minute.")
+  tab.click("Set sail")
+  expect text_of(tab, ".ship:nth-child(1) :is(.route, .cargo-orders)")
+    == "Breadford → Butterwick | Breadford: Load up to 3 crumbs"
+  expect text_of(tab, ".ship:nth-child(2)") == caraway
 }
 
 test "plotting a route to a stockpile changes nothing in the dinner" {

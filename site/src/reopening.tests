@@ -1,7 +1,7 @@
 // A ship's cargo orders on its card, and changing them under way.
 import test_tabs { BrowserTab, css, in_row, wait }
 import ./playing { dish, resume, sit_down, text_of }
-import ./rules/dinners { Plan, both, dinner, told, two_ships }
+import ./rules/dinners { Plan, both, dinner, told, two_banking_ships, two_ships }
 
 with test_tabs
 
@@ -69,6 +69,28 @@ test "a new route starts with no orders, even from orders that are open" {
   tab.drag(dish("Butterwick"), dish("Breadford"))
   tab.click("Set sail")
   expect tab.count(css(".cargo-orders")) == 0
+}
+
+test "a change that isn't saved is forgotten on picking a haul from Trades, or on a reload" {
+  tab = resume(two_banking_ships(until: 10))
+  card = text_of(tab, ".ship:nth-child(1)")
+  tab.click(in_row("Peppercorn", "Cargo orders"))
+  tab.type("Load", "Load nothing")
+  expect text_of(tab, ".told") == "Load nothing"
+  is_reloaded = each(false, true)
+  if is_reloaded {
+    tab.reload()
+    expect tab.count(css(".stops")) == 0
+  } else {
+    tab.click("Trades")
+    tab.click("salt to Butterwick")
+    expect tab.is_visible("Route for Peppercorn") and tab.is_enabled("Set sail")
+    expect text_of(tab, ".stop, .told, #stop-orders") == "Saltcombe | Butterwick"
+    tab.click("Fleet")
+  }
+
+  expect text_of(tab, ".ship:nth-child(1)") == card and tab.count(css(".cargo-orders")) == 0
+  expect tab.texts(css(".route"))[0] == "Butterwick → Breadford → Sugar Bowl"
 }
 
 test "a cleared stop's orders leave the card, and the last stop's can still be changed" {

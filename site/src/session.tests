@@ -33,6 +33,23 @@ test "replaying a dinner saves a fresh one with the same seed, and keeps the sco
   expect tab.stored(:local, "best score") == "700"
 }
 
+// This is written out, since a dinner that a test encodes would follow a change in the format.
+test "a save with cargo orders and an undo opens as it always has" {
+  saved = `{"seed":1,"tick":600,"orders":[`
+    + `{"tick":0,"order":{"set_route":[0,["salt","butter","sugar"]]}},`
+    + `{"tick":0,"order":{"set_cargo":[0,[`
+    + `["salt",{"load":{"up_to":[4,"salt"]},"unload":"captains_choice"}],`
+    + `["butter",{"load":"nothing","unload":"everything"}]]]}},`
+    + `{"tick":159,"order":{"refit":0}},{"tick":200,"order":{"undo_refit":0}}]}`
+  tab = open_blank_tab()
+  tab.store(:local, "dinner", saved)
+  tab.visit("/")
+  expect text_of(tab, "#bowl, .name, .doing") == "1,000 | Peppercorn | Bound for Saltcombe"
+  expect text_of(tab, ".cargo-orders")
+    == "Saltcombe: Load up to 4 salt | Butterwick: Load nothing · Unload all"
+  expect text_of(tab, ".contents, .earnings") == "Empty, holds 8 | Made 300 in the last minute"
+}
+
 test "a save that can't be read gives a fresh dinner" {
   tab = open_blank_tab()
   tab.store(:local, "dinner", "soup stain")

@@ -87,6 +87,12 @@ pub fn two_ships(plan: Plan = [], until: Int = 0) -> Journal {
   dinner(opening + plan, until: until)
 }
 
+// Peppercorn hauls butter and Caraway hauls salt, and both bank on every lap.
+pub fn two_banking_ships(plan: Plan = [], until: Int = 0) -> Journal {
+  opening: Plan = [(0, :buy_ship), (0, :set_route(1, [:salt, :soup, :sugar]))]
+  butter_run(opening + plan, until: until)
+}
+
 // Peppercorn changes its route for the fish. The bowl holds 4,880 at 215 s, and 5,960 at 230 s.
 pub fn prosperous(plan: Plan = [], until: Int = 0) -> Journal {
   opening: Plan = [

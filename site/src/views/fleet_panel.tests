@@ -1,6 +1,6 @@
 import test_tabs { BrowserTab, becomes_true, in_row, wait }
 import ../playing { dish, resume, sail, sit_down, text_of }
-import ../rules/dinners { Plan, dinner, paying_route, prosperous }
+import ../rules/dinners { Plan, dinner, paying_route, prosperous, two_banking_ships }
 
 with test_tabs
 
@@ -73,6 +73,17 @@ test "a recalled fleet stays home until its routes are resumed" {
   tab.click("Resume routes")
   wait(250ms)
   expect text_of(tab, ".doing") == "Bound for Butterwick"
+}
+
+test "a fleet that's only partly home can be called in or sent out, and keeps its routes" {
+  tab = resume(two_banking_ships([(300, :recall)], until: 400))
+  expect text_of(tab, "#headline") == "Ships that are called home earn nothing"
+  tab.click(in_row("Caraway", "New route"))
+  sail(tab, "Saltcombe", "Butterwick")
+  expect tab.is_visible("Call all home") and tab.is_visible("Resume routes")
+  tab.click("Send them out")
+  expect tab.is_visible("Call all home") and not tab.is_visible("Resume routes")
+  expect text_of(tab, ".route") == "Butterwick → Breadford → Sugar Bowl | Saltcombe → Butterwick"
 }
 
 // The bowl has 5,960, which is enough to buy anything twice.

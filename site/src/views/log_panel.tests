@@ -1,5 +1,6 @@
-import test_tabs { in_row, wait }
-import ../playing { center_of, color_at, dish, sail, sit_down, text_of }
+import test_tabs { css, in_row, wait }
+import ../playing { center_of, color_at, dish, resume, sail, sit_down, text_of }
+import ../rules/dinners { two_banking_ships }
 
 with test_tabs
 
@@ -25,4 +26,15 @@ test "the soup is cleared from the table, from a route and from under a warehous
       "Year 8 Your warehouse at Soupthampton is lost, with 0 crumbs of cargo.",
       "Year 8 Soupthampton is taken into the sky. You never brought it a crumb.",
     ].join(" | ")
+}
+
+test "the Log tells of clearings, passes and cravings, newest first" {
+  tab = resume(two_banking_ships(until: 1150))
+  tab.click("Log")
+  entries = tab.texts(css(".entry"))
+  expect entries.size == 10
+  expect entries[0]
+    == "Year 8 Soupthampton is taken into the sky. You had brought it 40 crumbs of cargo."
+  expect entries[1] == "Year 7 The Colonel sends for Soupthampton. Every chart is redrawn."
+  expect entries[4] == "Year 4 Little Pip thunders for soup, and Saltcombe bids it up."
 }
