@@ -3,7 +3,7 @@ import ./playing {
   center_of, color_at, dish, load_up_to, pick, resume, resume_with_skiff_and_brig, sail, sit_down,
   text_of,
 }
-import ./rules/dinners { two_banking_ships, two_ships }
+import ./rules/dinners { dinner, two_banking_ships, two_ships }
 
 with test_tabs
 
@@ -127,6 +127,19 @@ test "a drag that's interrupted, or that ends on bare cloth, plots nothing" {
   tab.point_at(css(".board"), 30.0, 280.0)
   tab.pointer_up()
   expect not tab.is_visible("Set sail")
+}
+
+test "a drag from a dish that's cleared meanwhile plots only the dish that it ends on" {
+  tab = resume(dinner(until: 1140))
+  tab.click("Carry on")
+  tab.hover(dish("Soupthampton"))
+  tab.pointer_down()
+  wait(2s)
+  tab.hover(dish("Breadford"))
+  tab.pointer_up()
+  expect text_of(tab, ".stop") == "Breadford"
+  expect text_of(tab, "#summary")
+    == "Pick two or more dishes, in the order of call. The dinner will wait."
 }
 
 test "a route is stitched between its own stops, in its ship's color" {

@@ -40,7 +40,7 @@ pub fn up(event: PointerEvent) {
   move(event)
   @press = none
   dish = dish_under_pointer() else return
-  if dish == start.dish { helm.toggle_stop(dish) } else { helm.add_stops([start.dish, dish]) }
+  if dish == start.dish { helm.pick_dish(dish) } else { helm.join_dishes(start.dish, dish) }
 }
 
 pub fn leave() {

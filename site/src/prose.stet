@@ -14,23 +14,12 @@ pub fn listed(names: [Text]) -> Text {
 pub fn towns(dishes: [Dish]) -> Text { listed(dishes.map(dish => Text(dish.town))) }
 
 pub fn route_summary(stops: [Dish], orders: CargoOrders, ship: Ship, game: Game) -> Text {
-  if stops.size < 2 {
-    return "Pick two or more dishes, in the order of call. The dinner will wait."
-  }
+  require stops.size >= 2
 
   forecast = Forecast(stops, orders, ship, game)
   banking = if stops.has(:sugar) { ", and banks the takings" } else { "" }
   lap = "A lap takes {trades.lap_seconds(stops, ship.hull, game)} s{banking}."
   "{cargo_summary(forecast)} {lap} {earnings_summary(forecast.earnings)}"
-}
-
-// A route can be down to one stop, once the others are cleared.
-pub fn reopened_summary(orders: CargoOrders, ship: Ship, game: Game) -> Text {
-  if ship.voyage.route.size < 2 {
-    return "Only one stop is left, so this ship needs a new route."
-  }
-
-  route_summary(ship.voyage.route, orders, ship, game)
 }
 
 fn earnings_summary(earnings: Int) -> Text {

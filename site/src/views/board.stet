@@ -32,7 +32,7 @@ fn scene_for(camera: Camera, seconds: F64) -> Scene {
     time: session.time,
     is_running: session.is_running,
     selected: helm.drafted_ship,
-    draft: helm.draft,
+    draft: helm.draft?.stops,
     pointer: pointer.place,
     hovered: pointer.hovered,
     dragged: pointer.dragged,
@@ -74,7 +74,7 @@ view DishButtons() {
       data-tip-side="top"
       style.--x="{100.0 * place.x / table_width}%"
       style.--y="{100.0 * place.y / table_height}%"
-      on.click={if event.click_count == 0 { helm.toggle_stop(dish) }}
+      on.click={if event.click_count == 0 { helm.pick_dish(dish) }}
     ></button>
   }
 }

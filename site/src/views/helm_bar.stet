@@ -2,6 +2,7 @@ import icons { Icon }
 import extra/sortable { Sortable }
 import ./stop_orders { StopOrdersForm }
 import ../advice
+import ../draft { Draft, Purpose }
 import ../helm
 import ../paint/fleet
 import ../prose
@@ -27,7 +28,7 @@ pub view HelmBar() {
   }
 
   <section id="helm" class="helm" aria-label="Helm">
-    if helm.draft is some(stops) { <Draft stops={stops}/> } else { <FirstMate/> }
+    if helm.draft is some(draft) { <DraftPanel draft={draft}/> } else { <FirstMate/> }
   </section>
 }
 
@@ -56,59 +57,88 @@ view FirstMate() {
   }
 }
 
-view Draft(stops: List<Dish>) {
+// `too_short` stands in for the summary while there are fewer than two stops.
+data Wording { title: Text, confirm: Text, too_short: Text }
+
+fn wording_for(purpose: Purpose) -> Wording {
+  match purpose {
+    :new_route => Wording {
+      title: "Route",
+      confirm: "Set sail",
+      too_short: "Pick two or more dishes, in the order of call. The dinner will wait.",
+    }
+    :reopened_orders(_) => Wording {
+      title: "Cargo orders",
+      confirm: "Save orders",
+      too_short: "Only one stop is left, so this ship needs a new route.",
+    }
+  }
+}
+
+view DraftPanel(draft: Draft) {
   live ship = session.game.ships[helm.drafted_ship]
-  live is_new = helm.reopened is none
-  live summary = if @is_new {
-    prose.route_summary(stops, helm.cargo_orders, @ship, session.game)
+  live wording = wording_for(draft.purpose)
+
+  // The summary reads just these, so opening a stop doesn't sail its laps again.
+  live stops = draft.stops
+  live orders = draft.cargo_orders
+  live summary = if @stops.size < 2 {
+    @wording.too_short
   } else {
-    prose.reopened_summary(helm.cargo_orders, @ship, session.game)
+    prose.route_summary(@stops, @orders, @ship, session.game)
   }
 
   <div class="words">
     <div class="stops" style.--ship={fleet.color_of(helm.drafted_ship)}>
-      if @is_new {
-        <strong>"Route for {@ship.name}"</strong>
-        <MovableStops stops={stops}/>
-      } else {
-        <strong>"Cargo orders for {@ship.name}"</strong>
-        <ul class="fixed" aria-label="Stops">
-          for stop in stops { <li><Stop stop={stop}/></li> }
-        </ul>
+      <strong>"{@wording.title} for {@ship.name}"</strong>
+      match draft.purpose {
+        :new_route => <MovableStops draft={draft}/>
+        :reopened_orders(_) => <FixedStops draft={draft}/>
       }
-      if helm.open_stop is some(stop) {
-        <StopOrdersForm key={stop} stop={stop} capacity={@ship.hold.capacity}/>
+      if draft.open_stop is some(stop) {
+        <StopOrdersForm
+          key={stop}
+          stop={stop}
+          orders={cargo.at(stop, @orders)}
+          capacity={@ship.hold.capacity}
+        />
       }
     </div>
     <p id="summary" role="status">{@summary}</p>
   </div>
   <button class="ghost" on.click={helm.cancel()}>"Cancel"</button>
-  <button class="primary" disabled={@is_new and stops.size < 2} on.click={helm.confirm()}>
-    if @is_new { "Set sail" } else { "Save orders" }
+  <button class="primary" disabled={not draft.is_ready()} on.click={helm.confirm()}>
+    {@wording.confirm}
   </button>
 }
 
-view MovableStops(stops: List<Dish>) {
+view FixedStops(draft: Draft) {
+  <ul class="fixed" aria-label="Stops">
+    for stop in draft.stops { <li><Stop stop={stop} draft={draft}/></li> }
+  </ul>
+}
+
+view MovableStops(draft: Draft) {
   fn reorder(move: sortable.Move<Dish>) {
-    var moved = stops
+    var moved = draft.stops
     move.apply(edit moved, stop => stop)
     helm.set_stops(moved)
   }
 
   <Sortable
-    items={stops}
+    items={draft.stops}
     id={stop => stop}
     name={stop => stop.town}
     label="Stops"
     flow={:across}
     on.move={reorder(value)}
   >
-    view row(stop) { <Stop stop={stop}/> }
+    view row(stop) { <Stop stop={stop} draft={draft}/> }
   </Sortable>
 }
 
-view Stop(stop: Dish) {
-  live orders = prose.orders_summary(cargo.at(stop, helm.cargo_orders))
+view Stop(stop: Dish, draft: Draft) {
+  live orders = prose.orders_summary(cargo.at(stop, draft.cargo_orders))
 
   if stop == :sugar {
     <span class="chip"><span class="stop">{stop.town}</span></span>
@@ -117,7 +147,7 @@ view Stop(stop: Dish) {
       id="orders-at-{stop.name}"
       class="plain chip"
       aria-label="Orders at {stop.town}"
-      aria-expanded={helm.open_stop == stop}
+      aria-expanded={draft.open_stop == stop}
       on.click={helm.toggle_orders_at(stop)}
     >
       <span>

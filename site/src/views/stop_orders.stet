@@ -16,9 +16,9 @@ table loading_of(load: Load) -> Loading {
   :nothing         => :nothing
 }
 
-// One stop's orders in the draft. A quota starts as a full hold of what the plate has to offer.
-pub view StopOrdersForm(stop: Dish, capacity: Int) {
-  live orders = cargo.at(stop, helm.cargo_orders)
+// The orders of the draft's open stop. A quota starts as a full hold of what the plate has to
+// offer.
+pub view StopOrdersForm(stop: Dish, orders: StopOrders, capacity: Int) {
   live port = session.game.ports[stop]
   live goods = Good.all.filter(good => @port.can_be_told_to_load(good))
 
@@ -29,7 +29,7 @@ pub view StopOrdersForm(stop: Dish, capacity: Int) {
     helm.toggle_orders_at(stop)
   }
 
-  fn set_load(load: Load) { helm.set_orders_at(stop, StopOrders { ..@orders, load }) }
+  fn set_load(load: Load) { helm.set_open_orders(StopOrders { ..orders, load }) }
 
   fn choose(loading: Loading) {
     match loading {
@@ -43,12 +43,12 @@ pub view StopOrdersForm(stop: Dish, capacity: Int) {
     <strong>{stop.town}</strong>
     <div class="order">
       <label for="load">"Load"</label>
-      <select id="load" value={loading_of(@orders.load)} on.change={choose(value)}>
+      <select id="load" value={loading_of(orders.load)} on.change={choose(value)}>
         for loading in Loading.all.filter(it => it != :up_to or not @goods.is_empty()) {
           <option value={loading.name}>{loading.title}</option>
         }
       </select>
-      if @orders.load is :up_to(quota, good) {
+      if orders.load is :up_to(quota, good) {
         <span class="quota">
           <select aria-label="How many" value={quota} on.change={set_load(:up_to(value, good))}>
             for count in 1..=cargo.largest_quota { <option value="{count}">"{count}"</option> }
@@ -67,8 +67,8 @@ pub view StopOrdersForm(stop: Dish, capacity: Int) {
       <label for="unload">"Unload"</label>
       <select
         id="unload"
-        value={@orders.unload}
-        on.change={helm.set_orders_at(stop, StopOrders { ..@orders, unload: value })}
+        value={orders.unload}
+        on.change={helm.set_open_orders(StopOrders { ..orders, unload: value })}
       >
         for unload in Unload.all {
           <option value={unload.name}>{prose.unload_title(unload)}</option>
