@@ -12,10 +12,10 @@ import ./voyage { Ports }
 pub const stockpile_limit = 40
 
 // A captain's orders for this call, and what it knows about the rest of the route.
-pub data Outlook {
-  orders: StopOrders = StopOrders {},
-  sells_leftovers: Bool = false,
-  goods_to_load: List<Good> = [],
+pub type Outlook {
+  pub readonly orders: StopOrders,
+  sells_leftovers: Bool,
+  goods_to_load: List<Good>,
   buyers: List<Stall> = [],
   stockpile_room: Map<Good, Int> = Map(),
 }
@@ -69,8 +69,8 @@ fn Outlook.demand_above(self, good: Good, price: Int) -> Int {
   to_sell + to_store
 }
 
-// Whether a crumb in the warehouse here should be kept for a stop that pays more than this price.
-fn Outlook.saves_stock(self, good: Good, price: Int) -> Bool {
+// Whether a crumb in the warehouse here is kept back for a stop that pays more than this price.
+fn Outlook.keeps_back(self, good: Good, price: Int) -> Bool {
   may_load = match @orders.load {
     :captains_choice => true
     :up_to(_, it) => it == good
@@ -183,9 +183,12 @@ fn stockpile(
   var moves: Moves = []
   while port.store(good, edit hold) { moves.push(:delivered_from_hold(good)) }
   if port.dish.makes == good and orders.load == :captains_choice {
-    var outlook = Outlook {}
-    outlook.stockpile_room[good] = port.warehouse?.stock.room() else 0
-    moves += buy(good, edit port, edit hold, edit cash, outlook)
+    room = port.warehouse?.stock.room() else 0
+    while hold.count(good) < room and port.stall(good).ask() <= stockpile_limit {
+      if not port.buy(good, edit hold, edit cash) { break }
+      moves.push(:loaded(good))
+    }
+
     while port.store(good, edit hold) { moves.push(:delivered_from_hold(good)) }
   }
 
@@ -228,7 +231,7 @@ fn supply_market(edit port: Port, hold: Hold, edit cash: Int, outlook: Outlook) 
     for _ in 0..min(hold.capacity, port.stall(good).bid - good.home_price) {
       invariant books(port, hold, cash) == old books(port, hold, cash)
 
-      if outlook.saves_stock(good, port.stall(good).bid) { break }
+      if outlook.keeps_back(good, port.stall(good).bid) { break }
       if port.sell_stored(good, edit cash) {
         port.delivered += 1
         moves.push(:delivered_from_warehouse(good))
@@ -307,4 +310,14 @@ fn buy(good: Good, edit port: Port, edit hold: Hold, edit cash: Int, outlook: Ou
   }
 
   moves
+}
+
+// At coffee there's nothing left to save cargo for, so the bowl is sold all that it will take.
+pub fn sell_up(edit port: Port, edit hold: Hold, edit cash: Int) {
+  proved require port.dish == :sugar
+  claim books(port, hold, cash) == old books(port, hold, cash)
+
+  for good in hold.goods() {
+    while port.sell(good, edit hold, edit cash) {}
+  }
 }

@@ -4,13 +4,17 @@ import ./menu { Dish }
 import ./point { Point }
 import ./port { Warehouse }
 
-data Visit { port: Port, hold: Hold = Hold(10), cash: Int = 1000 }
+// A ship's call at `port`. The rest of its route is among `others`.
+data Visit { port: Port, others: Ports, hold: Hold = Hold(10), cash: Int = 1000 }
 
-fn visit_to(dish: Dish) -> Visit { Visit { port: Port(dish, Point {}) } }
+// Every port is as it was served.
+fn visit_to(dish: Dish) -> Visit {
+  Visit { port: Port(dish, Point {}), others: Map.of(Dish.all, it => (it, Port(it, Point {}))) }
+}
 
-fn Visit.trade_before(edit self, stops: [Dish]) -> ignorable Moves {
-  var outlook = Outlook { sells_leftovers: not stops.is_empty() }
-  for dish in stops { outlook.add(Port(dish, Point {})) }
+// Trades on a route of this port and then these stops.
+fn Visit.trade_before(edit self, stops: [Dish], orders: CargoOrders = Map()) -> ignorable Moves {
+  outlook = Outlook.along([@port.dish] + stops, orders, @port.dish, @others)
   trade(edit @port, edit @hold, edit @cash, outlook)
 }
 
@@ -77,11 +81,9 @@ test "cargo that no stop wants is sold off, unless the ship is waiting for order
 }
 
 test "a captain buys for a stockpile on the route, up to the limit" {
-  var shed = Port(:butter, Point {}), outlook = Outlook {}
-  shed.warehouse = Warehouse { stockpiling: :soup }
-  outlook.add(shed)
   var visit = Visit { ..visit_to(:soup), hold: Hold(40) }
-  trade(edit visit.port, edit visit.hold, edit visit.cash, outlook)
+  visit.others[:butter].warehouse = Warehouse { stockpiling: :soup }
+  visit.trade_before([:butter])
   expect visit.hold.count(:soup) == 31 and visit.port.stall(:soup).bid == 40
 }
 
@@ -100,6 +102,14 @@ test "a stockpile of the port's own good grows by a load at each call" {
   expect visit.port.warehouse?.stock.count(:crumbs) == 10 and visit.cash == 1000 - 115
 }
 
+test "buying for the port's own stockpile stops at the limit, or once that would be full" {
+  (stored, after) = each((0, 34), (117, 120))
+  var visit = Visit { ..visit_to(:bread), hold: Hold(40) }
+  visit.port.warehouse = Warehouse { stock: filled(120, :crumbs, stored), stockpiling: :crumbs }
+  visit.trade_before([:sugar])
+  expect visit.port.stored(:crumbs) == after and visit.hold.total() == 0
+}
+
 test "an open warehouse supplies its own port while no stop pays more, and then the route" {
   (buyer, takings, left) = each((Dish.salt, 180, 10), (Dish.roast, 0, 15))
   var visit = visit_to(:bread)
@@ -110,11 +120,10 @@ test "an open warehouse supplies its own port while no stop pays more, and then 
 }
 
 test "a stockpile on the route is no reason for a warehouse to keep anything back" {
-  var shed = Port(:butter, Point {}), outlook = Outlook {}, visit = visit_to(:bread)
-  shed.warehouse = Warehouse { stockpiling: :soup }
-  outlook.add(shed)
+  var visit = visit_to(:bread)
+  visit.others[:butter].warehouse = Warehouse { stockpiling: :soup }
   visit.port.warehouse = Warehouse { stock: filled(120, :soup, 25) }
-  trade(edit visit.port, edit visit.hold, edit visit.cash, outlook)
+  visit.trade_before([:butter])
   expect visit.cash == 1000 + 335 and visit.hold.count(:soup) == 10
   expect visit.port.warehouse?.stock.count(:soup) == 5
 }
@@ -136,31 +145,24 @@ test "a captain reports what goes into a stockpile" {
     == [:delivered_from_hold(:crumbs), :loaded(:crumbs), :delivered_from_hold(:crumbs)]
 }
 
-// Trades on a route of this port and these others, which are as they were served.
-fn Visit.trade_as_told(edit self, stops: [Dish], orders: CargoOrders) {
-  ports = Map.of(stops, dish => (dish, Port(dish, Point {})))
-  outlook = Outlook.along([@port.dish] + stops, orders, @port.dish, ports)
-  trade(edit @port, edit @hold, edit @cash, outlook)
-}
-
 test "a captain tops up to the quota, though no stop wants the good" {
   (aboard, after, cost) = each((0, 3, 30), (2, 3, 9), (3, 3, 0), (7, 7, 0))
   var visit = Visit { ..visit_to(:butter), hold: filled(10, :butter, aboard) }
-  visit.trade_as_told([:salt], told(:butter, load: :up_to(3, :butter)))
+  visit.trade_before([:salt], told(:butter, load: :up_to(3, :butter)))
   expect visit.hold.count(:butter) == after and visit.cash == 1000 - cost
 }
 
 test "topping up stops for want of room or money, and not at any price" {
   (room, cash, bought) = each((10, 2000, 10), (40, 71, 2), (40, 2000, 30))
   var visit = Visit { ..visit_to(:cheese), hold: Hold(room), cash }
-  visit.trade_as_told([:tart], told(:cheese, load: :up_to(30, :cheese)))
+  visit.trade_before([:tart], told(:cheese, load: :up_to(30, :cheese)))
   expect visit.hold.count(:cheese) == bought
 }
 
 test "an open warehouse supplies its market first, and then the quota, and nothing else is loaded" {
   var visit = visit_to(:bread)
   visit.port.warehouse = Warehouse { stock: filled(120, :soup, 14) }
-  visit.trade_as_told([:roast, :butter], told(:bread, load: :up_to(6, :soup), unload: :everything))
+  visit.trade_before([:roast, :butter], told(:bread, load: :up_to(6, :soup), unload: :everything))
   expect visit.cash == 1000 + 335 and visit.hold.count(:soup) == 4 and visit.hold.total() == 4
 }
 
@@ -168,7 +170,7 @@ test "a stockpile gives nothing up for a quota, and nothing is bought for it und
   (load, aboard) = each((Load.up_to(3, :crumbs), 3), (Load.up_to(3, :soup), 0), (Load.nothing, 0))
   var visit = Visit { ..visit_to(:bread), hold: filled(10, :crumbs, 2) }
   visit.port.warehouse = Warehouse { stock: filled(120, :soup, 5), stockpiling: :crumbs }
-  visit.trade_as_told([:butter], told(:bread, load: load))
+  visit.trade_before([:butter], told(:bread, load: load))
   expect (visit.port.stored(:crumbs), visit.port.stored(:soup)) == (2, 5)
   expect visit.hold.total() == aboard and visit.port.stall(:crumbs).bid == 6 + aboard
 }
@@ -176,14 +178,14 @@ test "a stockpile gives nothing up for a quota, and nothing is bought for it und
 test "an open warehouse supplies its market, though the ship loads and unloads nothing" {
   var visit = Visit { ..visit_to(:bread), hold: filled(10, :butter, 2) }
   visit.port.warehouse = Warehouse { stock: filled(120, :soup, 25) }
-  visit.trade_as_told([:roast, :butter], told(:bread, load: :nothing, unload: :nothing))
+  visit.trade_before([:roast, :butter], told(:bread, load: :nothing, unload: :nothing))
   expect visit.cash == 1000 + 335 and visit.hold == filled(10, :butter, 2)
 }
 
 test "Unload all saves nothing for a later stop, until the price is nothing" {
   (aboard, left) = each((10, 0), (40, 6))
   var visit = Visit { ..visit_to(:salt), hold: filled(40, :soup, aboard) }
-  visit.trade_as_told([:roast], told(:salt, unload: :everything))
+  visit.trade_before([:roast], told(:salt, unload: :everything))
   expect visit.hold.count(:soup) == left and visit.port.delivered == aboard - left
 }
 
@@ -191,7 +193,7 @@ test "Unload all stockpiles first, sells off leftovers, and keeps what only a la
   var visit = Visit { ..visit_to(:salt), hold: filled(10, :soup, 4) }
   expect visit.hold.load(:butter) and visit.hold.load(:roe)
   visit.port.warehouse = Warehouse { stock: filled(120, :soup, 117), stockpiling: :soup }
-  visit.trade_as_told([:bread], told(:salt, unload: :everything))
+  visit.trade_before([:bread], told(:salt, unload: :everything))
   expect visit.port.stored(:soup) == 120 and visit.hold.goods() == [:butter]
   expect visit.cash == 1000 + 34 + 28
 }
@@ -201,7 +203,7 @@ test "Unload nothing sells, sells off and stores nothing, and buys nothing for t
   expect visit.hold.load(:butter) and visit.hold.load(:roe)
   visit.port.warehouse = Warehouse { stockpiling: :crumbs }
   before = copy visit
-  visit.trade_as_told([:salt], told(:bread, unload: :nothing))
+  visit.trade_before([:salt], told(:bread, unload: :nothing))
   expect visit == before
 }
 
@@ -215,6 +217,15 @@ test "a stop that unloads nothing isn't counted on as a buyer or a stockpile" {
 test "a good that's to be loaded anywhere isn't sold off, but is sold where it's wanted" {
   (dish, left) = each((Dish.sugar, 2), (Dish.salt, 2), (Dish.bread, 0))
   var visit = Visit { ..visit_to(dish), hold: filled(10, :butter, 2) }
-  visit.trade_as_told([:butter], told(:butter, load: :up_to(1, :butter)))
+  visit.trade_before([:butter], told(:butter, load: :up_to(1, :butter)))
   expect visit.hold.count(:butter) == left
+}
+
+test "selling up at coffee leaves aboard only what's worth nothing by then" {
+  var visit = Visit { ..visit_to(:sugar), hold: filled(30, :crumbs, 14) }
+  expect visit.hold.load(:roe)
+  sell_up(edit visit.port, edit visit.hold, edit visit.cash)
+
+  // Twelve crumbs fetch 12 down to 1, and the roe fetches 28.
+  expect visit.cash == 1000 + 78 + 28 and visit.hold.count(:crumbs) == 2 and visit.hold.total() == 2
 }

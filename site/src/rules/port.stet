@@ -76,8 +76,7 @@ pub fn Port.fetch(edit self, good: Good, edit hold: Hold) -> Bool {
 
 // What a ship can load here, from the market or from an open warehouse.
 pub fn Port.supplies(self) -> List<Good> {
-  is_open = @warehouse?.stockpiling is none
-  Good.all.filter(good => @dish.makes == good or (is_open and @stored(good) > 0))
+  Good.all.filter(good => @dish.makes == good or (@has_open_warehouse() and @stored(good) > 0))
 }
 
 pub fn Port.has_open_warehouse(self) -> Bool {

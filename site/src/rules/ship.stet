@@ -131,11 +131,12 @@ pub fn Ship.call_at(edit self, edit port: Port, edit bowl: Size, outlook: Outloo
 
 // At coffee, a ship that's at the sugar bowl sells it whatever is still aboard.
 pub fn Ship.sell_up(edit self, edit port: Port, edit bowl: Size, tick: Int) {
+  proved require port.dish == :sugar
   claim books(port, @hold, bowl) == old books(port, @hold, bowl)
   claim identical(@voyage, old @voyage)
 
   var cash = 0
-  captain.trade(edit port, edit @hold, edit cash, Outlook { sells_leftovers: true })
+  captain.sell_up(edit port, edit @hold, edit cash)
   @record_takings(cash, tick)
   bowl += cash
 }
