@@ -52,28 +52,6 @@ pub fn Stall.recover(edit self, usual: Size) {
   if @bid < usual { @bid += (usual - @bid + 9) / 10 } else { @bid -= (@bid - usual + 9) / 10 }
 }
 
-pub type Deal = buy | sell
-
 // The cost of climbing from the foot of the ladder to this rung, doubled so that it needs no
 // division.
 pub spec fn twice_the_climb(rung: Int) -> Int { rung * (rung + 1) }
-
-// The cash that's left after any run of deals at one stall, with no time passing between them. The
-// game never calls this. It states the rule that reselling makes no profit, and ledger.stet has the
-// same rule for a captain's whole call.
-pub fn cash_after(deals: [Deal], edit stall: Stall, edit hold: Hold, start: Int) -> Int {
-  claim if hold.count(stall.good) >= old hold.count(stall.good) { result <= start }
-
-  var cash = start
-  for deal in deals {
-    invariant stall.bid - hold.count(stall.good) == old stall.bid - old hold.count(stall.good)
-    invariant 2 * cash + twice_the_climb(stall.bid) == 2 * start + twice_the_climb(old stall.bid)
-
-    _ = match deal {
-      :buy => stall.buy(edit hold, edit cash)
-      :sell => stall.sell(edit hold, edit cash)
-    }
-  }
-
-  cash
-}
