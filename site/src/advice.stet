@@ -121,7 +121,8 @@ fn on_empty_bowl(game: Game) -> Advice? {
     "With nothing to bank or to sell, it may be best to start over."
   }
 
-  can_bank = most > 0 and richest.voyage.next_port() != :sugar
+  // Banking would bring the takings no sooner to a bowl that's next anyway, even after this call.
+  can_bank = most > 0 and richest.voyage.next_docking() != :sugar
   Advice {
     headline: "The Sugar Bowl is all but empty",
     detail: "Captains buy on its credit. {prospects}",
@@ -157,10 +158,13 @@ fn on_growth(game: Game) -> Advice? {
   }
 
   index = try game.ships.find_where(ship => game.bowl + ship.strongbox >= price)
+
+  // This follows the Bank button on the ship's card. So unlike on_empty_bowl, it offers to bank
+  // during a call at the stop before the bowl.
   Advice {
     headline: "{game.ships[index].name}'s takings would buy another ship",
     detail: "They're yours to spend once they've reached the Sugar Bowl.",
-    remedy: if game.ships[index].voyage.heading() == :sugar {
+    remedy: if game.ships[index].voyage.announced_port() == :sugar {
       none
     } else {
       :give("Bank them", :bank(index))

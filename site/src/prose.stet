@@ -71,7 +71,7 @@ pub fn doing(ship: Ship, game: Game) -> Text {
   }
 
   if trades.needs_route(ship, game) { return "Needs a route" }
-  heading = voyage.heading()
+  heading = voyage.announced_port()
   if voyage.is_at(heading) { "At {heading.town}" } else { "Bound for {heading.town}" }
 }
 

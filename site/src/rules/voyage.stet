@@ -21,7 +21,7 @@ pub type Voyage {
   pub readonly is_recalled: Bool = false,
   next: Size = 0,
 
-  // Orders that outlast a call or a diversion. The ship owes the sugar bowl a visit, or has yet to
+  // Errands that outlast a call or a diversion. The ship owes the sugar bowl a visit, or has yet to
   // cast off on a route that it has been given.
   is_banking: Bool = false,
   has_new_route: Bool = false,
@@ -57,25 +57,29 @@ pub fn Voyage.call_ticks_left(self) -> Int {
 
 pub spec fn Voyage.has_just_docked(self) -> Bool { @motion == :docked(docking_ticks) }
 
-// Where the ship will make its next call, if it has one to make.
-pub fn Voyage.next_port(self) -> Dish? {
-  if @motion == :flying { @port } else { @port_due() }
-}
-
-// The ship's port, unless it has been ordered to another and is only finishing its call.
-pub fn Voyage.heading(self) -> Dish {
-  if @is_banking or @has_new_route { @next_port() else @port } else { @port }
-}
-
+// The route's next stop, whatever else the ship has been told to do first.
 fn Voyage.stop_due(self) -> Dish? {
   if @route.is_empty() { none } else { @route[@next % @route.size] }
 }
 
-fn Voyage.port_due(self) -> Dish? {
+// Where to turn or cast off for, as soon as the ship is free to. Banking comes before the route.
+// It's none if the ship should stay, or fly on as it is.
+fn Voyage.port_to_turn_for(self) -> Dish? {
   if @is_banking { return :sugar }
   if @is_recalled { return none }
   stop = try @stop_due()
   if stop != @port or @has_new_route { stop } else { none }
+}
+
+// Where the ship will dock next, if anywhere. In a call, this looks past the port that it's at.
+pub fn Voyage.next_docking(self) -> Dish? {
+  if @motion == :flying { @port } else { @port_to_turn_for() }
+}
+
+// Where the ship's card says that it's at or bound for. In a call, this is the port that it's at,
+// unless the player has since sent it to bank or on a new route. In flight, it's the next docking.
+pub fn Voyage.announced_port(self) -> Dish {
+  if @is_banking or @has_new_route { @next_docking() else @port } else { @port }
 }
 
 fn Voyage.head_for(edit self, dish: Dish) {
@@ -83,10 +87,10 @@ fn Voyage.head_for(edit self, dish: Dish) {
   @motion = :flying
 }
 
-// Turns or casts off for the port that's due, unless the ship is still making a call.
+// Turns or casts off, unless the ship is still making a call.
 fn Voyage.set_course(edit self) {
   if @call_ticks_left() > 0 { return }
-  dish = @port_due() else return
+  dish = @port_to_turn_for() else return
   @has_new_route = false
   @head_for(dish)
 }
@@ -135,19 +139,19 @@ pub spec fn Voyage.has_only_turned(self, before: Voyage) -> Bool {
 
 // It's on its way there, or has only its call to finish first.
 pub spec fn Voyage.is_sent_to(self, dish: Dish) -> Bool {
-  @next_port() == dish and (@motion == :flying or @call_ticks_left() > 0)
+  @next_docking() == dish and (@motion == :flying or @call_ticks_left() > 0)
 }
 
 pub spec fn Voyage.is_sent_home(self) -> Bool {
   @is_home() or (@is_banking and @is_sent_to(:sugar))
 }
 
-// It's doing the same thing, and has the same orders waiting.
+// It's doing the same thing, and still has to bank or begin a new route just if it had to before.
 pub spec fn Voyage.has_course_of(self, before: Voyage) -> Bool {
-  (@port, @motion) == (before.port, before.motion) and @has_orders_of(before)
+  (@port, @motion) == (before.port, before.motion) and @has_banking_and_new_route_of(before)
 }
 
-spec fn Voyage.has_orders_of(self, before: Voyage) -> Bool {
+spec fn Voyage.has_banking_and_new_route_of(self, before: Voyage) -> Bool {
   @is_banking == before.is_banking and @has_new_route == before.has_new_route
 }
 
@@ -238,12 +242,12 @@ pub fn Voyage.adapt_to(edit self, ports: Ports) {
 }
 
 // A ship whose port is removed diverts to the nearest remaining one, and any other holds its
-// course. Either way, it starts from where it is, keeps its orders, and has the rest of its route
-// in order.
+// course. Either way, it starts from where it is, keeps its errands and cargo orders, and has the
+// rest of its route in order.
 pub spec fn Voyage.is_adapted_from(self, before: Voyage, ports: Ports) -> Bool {
   identical(@place, before.place)
     and @is_recalled == before.is_recalled
-    and @has_orders_of(before)
+    and @has_banking_and_new_route_of(before)
     and @route == before.route.filter(stop => ports.has(stop))
     and @has_cargo_orders_left_from(before, ports)
     and if ports.has(before.port) {

@@ -34,6 +34,19 @@ test "a new route starts at its first stop, even after a trip to the bank" {
   expect next_calls(edit voyage, ports, 2) == [:sugar, :bread]
 }
 
+test "in a call, a ship announces its own port and not its next docking, until it's sent on" {
+  ports = in_a_row([:sugar, :bread, :salt])
+  var voyage = Voyage(Point {})
+  voyage.follow([:bread, :sugar])
+  expect voyage.announced_port() == :bread and voyage.next_docking() == :bread
+  expect next_calls(edit voyage, ports, 1) == [:bread]
+  expect voyage.announced_port() == :bread and voyage.next_docking() == :sugar
+  voyage.follow([:salt, :bread])
+  expect voyage.is_at(:bread)
+    and voyage.announced_port() == :salt
+    and voyage.next_docking() == :salt
+}
+
 test "a recalled ship stays home until it's told to resume" {
   ports = in_a_row([:sugar, :bread, :salt])
   var voyage = Voyage(Point {})

@@ -37,7 +37,7 @@ view RecallButtons() {
 view ShipCard(index: Int) {
   ship = session.game.ships.get(index) else return
   is_selected = index == helm.ship
-  can_bank = ship.strongbox > 0 and ship.voyage.heading() != :sugar
+  can_bank = ship.strongbox > 0 and ship.voyage.announced_port() != :sugar
 
   // The card takes the focus from a button that goes, such as Undo refit.
   <li class="ship" class.selected={is_selected} tabindex="-1" style.--ship={fleet.color_of(index)}>
