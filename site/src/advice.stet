@@ -1,11 +1,12 @@
 // The first mate's advice, which is whatever most needs the player's attention.
 import ./prose
 import ./rules/clock
+import ./rules/flights
 import ./rules/game { Game }
+import ./rules/idleness
 import ./rules/menu { Good }
 import ./rules/orders { Order }
 import ./rules/ship { Ship }
-import ./rules/trades
 
 // No remedy costs anything, since the advice may change just as its button is pressed.
 pub type Remedy = plot(ship: Int) | give(label: Text, order: Order)
@@ -40,7 +41,7 @@ fn on_coffee(game: Game) -> Advice? {
   Advice {
     headline: "The coffee is coming",
     detail: "Only what reaches the Sugar Bowl in the next {left} s will count. "
-      + "Your last ship is {trades.seconds_from_home(game)} s from home.",
+      + "Your last ship is {flights.seconds_from_home(game)} s from home.",
     remedy: if game.is_fleet_recalled() { none } else { :give("Bring them in", :recall) },
   }
 }
@@ -55,7 +56,7 @@ fn on_new_course(game: Game) -> Advice? {
   Advice {
     headline: "The {course.name} is served",
     detail: "{prose.towns(menu.served_with(course))} are open for trade.",
-    remedy: trades.first_idle_ship(game).map(index => Remedy.plot(index)),
+    remedy: idleness.first_idle_ship(game).map(index => Remedy.plot(index)),
   }
 }
 
@@ -96,7 +97,7 @@ fn on_idle_ships(game: Game) -> Advice? {
     }
   }
 
-  index = try trades.first_idle_ship(game)
+  index = try idleness.first_idle_ship(game)
   Advice {
     headline: "{game.ships[index].name} needs a route",
     detail: "Join a dish that sells something to one that wants it. Trades has the list.",

@@ -1,8 +1,8 @@
 // Which ship the player has selected, and the draft that's being edited.
 import ./draft { Draft }
 import ./rules/cargo { StopOrders }
+import ./rules/idleness
 import ./rules/menu { Dish }
-import ./rules/trades
 import ./session
 
 pub var ship = 0
@@ -21,7 +21,7 @@ pub fn reset() {
 }
 
 pub fn select_ship(index: Int) { @ship = index }
-pub fn select_idle_ship() { @ship = trades.first_idle_ship(session.game) else @ship }
+pub fn select_idle_ship() { @ship = idleness.first_idle_ship(session.game) else @ship }
 
 fn begin(take fresh: Draft) {
   if session.game.is_over() { return }

@@ -1,10 +1,11 @@
 // The sentences that the page makes up from the state of the game.
 import ./rules/cargo { CargoOrders, StopOrders }
+import ./rules/flights
 import ./rules/forecast { Forecast }
 import ./rules/game { Game }
+import ./rules/idleness
 import ./rules/menu { Dish, Good }
 import ./rules/ship { Ship }
-import ./rules/trades
 
 pub fn listed(names: [Text]) -> Text {
   if names.size < 2 { return names.join("") }
@@ -18,7 +19,7 @@ pub fn route_summary(stops: [Dish], orders: CargoOrders, ship: Ship, game: Game)
 
   forecast = Forecast(stops, orders, ship, game)
   banking = if stops.has(:sugar) { ", and banks the takings" } else { "" }
-  lap = "A lap takes {trades.lap_seconds(stops, ship.hull, game)} s{banking}."
+  lap = "A lap takes {flights.lap_seconds(stops, ship.hull, game)} s{banking}."
   "{cargo_summary(forecast)} {lap} {earnings_summary(forecast.earnings)}"
 }
 
@@ -70,7 +71,7 @@ pub fn doing(ship: Ship, game: Game) -> Text {
     return if voyage.is_home() { "Home" } else { "Flying home" }
   }
 
-  if trades.needs_route(ship, game) { return "Needs a route" }
+  if idleness.needs_route(ship, game) { return "Needs a route" }
   heading = voyage.announced_port()
   if voyage.is_at(heading) { "At {heading.town}" } else { "Bound for {heading.town}" }
 }

@@ -3,9 +3,9 @@ import json
 import random
 import ./dinners { Plan, both, dinner, give_at, next_call, routed, told }
 import ./game { Game, rich_game }
+import ./idleness
 import ./journal { Journal }
 import ./orders { Order }
-import ./trades
 import ./whims { any_change_of_cargo, any_route, any_sailing_order }
 
 fn aboard(game: Game) -> Text {
@@ -133,12 +133,12 @@ expect [0, 1, 30, 31].map(count => Quota.of(count) is not none) == [false, true,
 
 test "a ship with orders to load needs no route, while it has two stops" {
   var game = routed([:bread, :salt], told(:bread, load: :nothing, unload: :everything))
-  expect trades.first_idle_ship(game) == 0
+  expect idleness.first_idle_ship(game) == 0
   loading = told(:bread, load: :up_to(1, :crumbs))
-  expect game.obey(:set_cargo(0, loading)) and trades.first_idle_ship(game) is none
+  expect game.obey(:set_cargo(0, loading)) and idleness.first_idle_ship(game) is none
   game = routed([:bread, :soup], loading)
   game.run_until(1150)
-  expect trades.first_idle_ship(game) == 0
+  expect idleness.first_idle_ship(game) == 0
 }
 
 test "whatever its cargo orders, a ship flies and calls just as it would without them" (seed: Int) {

@@ -1,6 +1,7 @@
 // These play whole dinners, to keep the prices and the ranks in balance.
 import ./clock
 import ./game { Game }
+import ./idleness
 import ./menu { Dish }
 import ./trades
 
@@ -21,7 +22,7 @@ fn manage_fleet(edit game: Game, style: Style) {
   if style != :frugal and game.tick < 3900 { _ = game.obey(:buy_ship) }
   for i in 0..game.ships.size {
     if style != :frugal and game.tick < 3900 and game.ships.size > 3 { _ = game.obey(:refit(i)) }
-    if trades.needs_route(game.ships[i], game) or game.tick % clock.course_ticks == 0 {
+    if idleness.needs_route(game.ships[i], game) or game.tick % clock.course_ticks == 0 {
       if best_pairs(game).get(i) is some(pair) { _ = game.obey(:set_route(i, pair)) }
     }
 

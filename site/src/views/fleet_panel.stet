@@ -5,8 +5,8 @@ import ../paint/fleet
 import ../prose
 import ../rules/cargo
 import ../rules/clock
+import ../rules/idleness
 import ../rules/ship { Hull }
-import ../rules/trades
 import ../session
 
 pub view FleetPanel() {
@@ -45,7 +45,7 @@ view ShipCard(index: Int) {
       <button class="plain name" aria-pressed={is_selected} on.click={helm.select_ship(index)}>
         {ship.name}
       </button>
-      <small class="doing" class.warning={trades.needs_route(ship, session.game)}>
+      <small class="doing" class.warning={idleness.needs_route(ship, session.game)}>
         {prose.doing(ship, session.game)}
       </small>
     </div>

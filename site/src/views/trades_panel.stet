@@ -2,6 +2,7 @@ import fields
 import extra/data_table
 import ./goods { Emblem }
 import ../helm
+import ../rules/flights
 import ../rules/trades { Trade }
 import ../session
 
@@ -14,7 +15,7 @@ fn listing_for(trade: Trade) -> Listing {
   Listing {
     haul: "{trade.good.name} to {trade.to.town}",
     margin: trade.margin(),
-    lap: trades.lap_seconds([trade.from, trade.to], hull, session.game),
+    lap: flights.lap_seconds([trade.from, trade.to], hull, session.game),
     trade,
   }
 }
