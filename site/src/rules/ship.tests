@@ -1,3 +1,4 @@
+// Helpers that have to reach inside a Ship.
 import ./menu { Good }
 
 pub fn laden(hull: Hull, cargo: [(Good, Int)]) -> Ship {
