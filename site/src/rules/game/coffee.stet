@@ -18,11 +18,4 @@ fn Game.pour_coffee(edit self) {
   for edit ship in @ships {
     if ship.voyage.is_home() { ship.sell_up(edit @ports[:sugar], edit @bowl, @tick) }
   }
-
-  prove every dish: Dish {
-    dish == :sugar or identical(@warehouse_at(dish), (old self).warehouse_at(dish))
-  }
-
-  prove @warehouse_at(:sugar)?.stockpiling == (old self).warehouse_at(:sugar)?.stockpiling
-  prove @has_ship_home() or identical(@warehouse_at(:sugar), (old self).warehouse_at(:sugar))
 }

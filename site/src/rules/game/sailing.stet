@@ -3,6 +3,7 @@ part of game
 
 fn Game.sail_fleet(edit self) {
   claim @has_flown_from(old @ships)
+  claim every dish: Dish { @has_warehouse(dish) == (old self).has_warehouse(dish) }
   claim every dish: Dish { @keeps_warehouse_of(old self, dish) }
   claim @bowl <= old @bowl or @has_ship_home()
   claim @bowl - old @bowl == @paid_in() - old @paid_in()

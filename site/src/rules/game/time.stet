@@ -1,6 +1,17 @@
 // What a tick does, and what the player can count on from one.
 part of game
 
+fn Game.play_tick(edit self) {
+  proved require not @is_over()
+
+  @follow_menu()
+  @heed_diners()
+  if @tick % clock.ticks_per_second == 0 { @recover_prices() }
+  @sail_fleet()
+  if @is_over() { @pour_coffee() }
+}
+
+// Plays a tick, unless the dinner is over.
 pub fn Game.step(edit self) {
   // Nothing that arrives after the coffee counts.
   claim if old @is_over() { identical(self, old self) } else { @tick == old @tick + 1 }
@@ -29,24 +40,7 @@ pub fn Game.step(edit self) {
     if @has_warehouse(dish) { @keeps_warehouse_of(old self, dish) }
   }
 
-  if @is_over() { return }
-  @follow_menu()
-  @heed_diners()
-  if @tick % clock.ticks_per_second == 0 { @recover_prices() }
-  prove every dish: Dish {
-    identical(
-      @warehouse_at(dish),
-      if dish.is_on_table_at(@tick) { (old self).warehouse_at(dish) } else { none },
-    )
-  }
-
-  @sail_fleet()
-  prove @has_flown_from(old @ships)
-  prove every dish: Dish {
-    @has_warehouse(dish) == ((old self).has_warehouse(dish) and dish.is_on_table_at(@tick))
-  }
-
-  if @is_over() { @pour_coffee() }
+  if not @is_over() { @play_tick() }
 }
 
 pub fn Game.run_until(edit self, tick: Int) {

@@ -7,6 +7,14 @@ fn Game.follow_menu(edit self) {
   claim @tick == old @tick + 1
   claim are_kept_or_new(@ports, old @ports)
 
+  // A warehouse goes with its plate, and any other is untouched.
+  claim every dish: Dish {
+    identical(
+      @warehouse_at(dish),
+      if dish.is_on_table_at(@tick) { (old self).warehouse_at(dish) } else { none },
+    )
+  }
+
   // Nothing is saved from a cleared plate, or paid for it.
   claim @bowl == old @bowl and @ships.size == old @ships.size
   claim every i, ship in @ships { ship.has_same_load((old @ships)[i]) }
