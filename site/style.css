@@ -1,4 +1,5 @@
 @import "stet/look";
+@import "./layouts.css";
 
 @palette { color: #d9a441; gray: warm }
 
@@ -16,18 +17,7 @@ body {
   font-variant-numeric: lining-nums tabular-nums;
 }
 
-.game {
-  display: grid;
-  grid-template:
-    "top top" auto
-    "stage side" minmax(0, 1fr)
-    "helm side" auto / minmax(0, 1fr) 22.5rem;
-  gap: 0.5rem 0.75rem;
-  height: 100dvh;
-  min-height: 34rem;
-  padding: 0.5rem 0.75rem 0.75rem;
-  background: none;
-}
+.game { display: grid; background: none }
 
 button:not(.primary, .danger, .plain, .link, .ghost, [role="tab"], .segmented *, th *, .helm li *) {
   background-color: #f5d9b022;
@@ -51,35 +41,4 @@ button:not(.primary, .danger, .plain, .link, .ghost, [role="tab"], .segmented *,
   .motto { margin: 0.3rem 0; color: #6b5643; font-style: italic }
   footer { display: flex; flex-wrap: wrap; justify-content: center; gap: 0.6rem; margin-top: 1.2rem }
   footer button { padding: 0.6rem 1.1rem; border: 1px solid #c9a03c }
-}
-
-/* On a narrow screen, the panels go under the table and the page scrolls. */
-@media (max-width: 56rem) {
-  .game {
-    --stage-height: min(64vw, 90svh);
-    grid-template: "top" auto "stage" var(--stage-height) "helm" auto "side" auto / minmax(0, 1fr);
-    height: auto;
-    padding: 0.5rem;
-  }
-}
-
-@media (max-width: 36rem) {
-  .game { --stage-height: clamp(120vw, 100svh - 16rem, 144vw) }
-
-  /* While a route is plotted, the table leaves room on the screen for the helm. */
-  .game:has(.stops) { --stage-height: min(144vw, 100svh - 15rem) }
-}
-
-/* On a phone that's held sideways, the helm goes beside the table, and the lists peep up below. */
-@media (orientation: landscape) and (max-height: 34rem) {
-  .game {
-    grid-template:
-      "top top" auto
-      "stage helm" calc(100svh - 4.75rem)
-      "side side" auto / minmax(0, 1fr) max(14rem, 32%);
-    gap: 0.25rem;
-    height: auto;
-    min-height: 0;
-    padding: 0.25rem;
-  }
 }

@@ -13,3 +13,17 @@ test "a tablet's table lies sideways and a phone's upright, above the advice and
   expect (table.height > table.width) == is_upright
   expect table.y + table.height <= advice.y and advice.y + advice.height <= lists.y
 }
+
+test "each other layout begins one pixel beyond a tablet's sizes" {
+  tab = sit_down()
+  seen = [(577, 545), (896, 545), (576, 545), (897, 545), (896, 544)].map(((width, height)) => {
+    tab.resize(width, height)
+    boxes = ["#table", ".helm", "aside"].map(part => tab.bounding_box(css(part)))
+    (table, helm, lists) = (boxes[0], boxes[1], boxes[2])
+    if helm.x >= table.x + table.width { return "sideways phone" }
+    if lists.x >= table.x + table.width { return "desktop" }
+    if table.height > table.width { "upright phone" } else { "tablet" }
+  })
+
+  expect seen == ["tablet", "tablet", "upright phone", "desktop", "sideways phone"]
+}

@@ -1,17 +1,20 @@
 .stage {
-  container-type: size;
+  container: stage / size;
   display: grid;
   place-items: center;
   grid-area: stage;
 }
 
-/* --upright is 1 if the table runs down the screen, and 0 if it runs across. It's a hair lower than
-   the stage, so that rounding can't make it overflow. */
+/* The board is as large as fits the stage. Its layout decides whether it's upright, by giving it
+   a --shape, which is its width over its height. */
 .board {
-  --upright: 0;
-  --shape: calc((3 - var(--upright)) / (2 + var(--upright)));
+  --shape: 3 / 2;
+
+  /* This stops just short of the stage's height, so that rounding can't make the board overflow. */
+  --greatest-height: 99.99cqh;
+  container: board / size;
   position: relative;
-  width: min(100cqw, 99.99cqh * var(--shape));
+  width: min(100cqw, var(--greatest-height) * (var(--shape)));
   aspect-ratio: var(--shape);
   user-select: none;
 }
@@ -23,28 +26,16 @@ canvas {
   height: 100%;
 }
 
-@media (max-width: 56rem), (max-height: 34rem) {
-  @container (orientation: portrait) {
-    .board { --upright: 1 }
-  }
-}
-
-/* On a desktop the stage gives way to the helm, so the table goes by the window alone. It's upright
-   in one whose stage would be taller than it's wide, with the helm at its lowest. */
-@media (56rem < width <= calc(100vh + 12rem)) {
-  .board { --upright: 1 }
-}
-
 /* The giants' arms fade into the dark, where the canvas's edge would otherwise cut them off. */
-#table { mask-image: linear-gradient(calc(90deg * var(--upright)), transparent, #000 2.5% 97.5%, transparent) }
+#table { mask-image: linear-gradient(var(--fade, to top), transparent, #000 2.5% 97.5%, transparent) }
 
 /* Each dish has an unseen button over it, for the keyboard and for screen readers. A finger that
    starts on one drags a route, and anywhere else it scrolls the page. */
 .dish {
   position: absolute;
-  left: calc(var(--x) + (var(--y) - var(--x)) * var(--upright));
-  top: calc(var(--y) + (var(--x) - var(--y)) * var(--upright));
-  width: calc(13% + 8% * var(--upright));
+  left: var(--x);
+  top: var(--y);
+  width: 13%;
   height: auto;
   aspect-ratio: 1;
   translate: -50% -50%;
@@ -56,7 +47,9 @@ canvas {
 
 .dish:focus-visible { outline: 3px solid #38271c }
 
-/* Beside the helm, the table is scrolled to along with the time and the score above it. */
-@media (orientation: landscape) and (max-height: 34rem) {
-  .stage { scroll-margin-top: 4rem }
+/* An upright table has its x and y swapped, as it has on the canvas (paint/camera.stet). A dish's
+   button is then a larger share of the board's width, since that's the table's short side. */
+@container board (orientation: portrait) {
+  #table { --fade: to right }
+  .dish { left: var(--y); top: var(--x); width: 21% }
 }

@@ -25,24 +25,9 @@ dd { margin: 0; font-size: 1.45rem; line-height: 1.1 }
 
 .controls { display: flex; align-items: center; gap: 0.2rem }
 
+/* In any layout, the bar is tighter unless the window is wide. */
 @media (max-width: 72rem) {
   header { column-gap: 0.6rem }
   h1 { font-size: 1.15rem }
   dd { font-size: 1.25rem }
-}
-
-@media (max-width: 36rem) {
-  h1 { order: -2 }
-  .controls { order: -1 }
-}
-
-/* One line has to hold all this, so the title is left to screen readers. */
-@media (orientation: landscape) and (max-height: 34rem) {
-  header { flex-wrap: nowrap; padding-inline: 0.25rem }
-  h1 { position: absolute; width: 1px; height: 1px; overflow: hidden; clip-path: inset(50%) }
-  ol { min-width: 0 }
-  li { font-size: 0.8rem }
-  dl { gap: 0.5rem; white-space: nowrap }
-  dd { font-size: 1.1rem }
-  .controls { order: 0 }
 }

@@ -4,7 +4,7 @@ import ../session
 import ../sound
 
 pub view TopBar() {
-  <header>
+  <header class="top-bar">
     <h1>"Merchants " <small>"of the"</small> " Tablecloth"</h1>
     <Courses/>
     <dl>

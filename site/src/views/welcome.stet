@@ -6,13 +6,13 @@ import ../session
 
 pub view Welcome() {
   <dialog.Dialog
-    class="parchment light"
+    class="welcome parchment light"
     aria-label="How to play"
     on.close={session.show_help(false)}
   >
     <h2>"Merchants of the Tablecloth"</h2>
     <p class="motto">"To the diners, it's eight minutes. To your sailors, it's a generation."</p>
-    <ul>
+    <ul class="basics">
       <li>
         <Emblem good={:butter}/>
         <p>
