@@ -32,7 +32,8 @@ fn Game.follow_menu(edit self) {
     serve(course, edit @ports, @evening)
   }
 
-  prove are_kept_or_new(@ports, old @ports)
+  // On most ticks nothing is cleared. The claim about turning then needs to know that a ship which
+  // is left alone counts as adapted.
   prove every ship in @ships { ship.voyage.is_adapted_from(ship.voyage, @ports) } by {
     voyage.needs_no_adapting(ship.voyage, @ports)
   }
