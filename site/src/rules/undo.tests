@@ -84,7 +84,7 @@ test "an undo is refused while the old hold is even a crumb too small" {
   expect game.ships[0].hold.total() == quota and game.ships[0].voyage.cargo_orders == orders
 }
 
-test "it's allowed again once enough is unloaded, and the larger hold's takings stay" {
+test "an undo is allowed again once enough is unloaded, and the larger hold's takings stay" {
   var game = rich_game(1000)
   expect game.obey(:refit(0)) and game.obey(:set_route(0, [:salt, :soup]))
   expect next_call(edit game).1 == :salt and game.ships[0].hold.total() > 8
